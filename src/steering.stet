@@ -1,0 +1,33 @@
+// Turns a stream of readings into a stream of pointer velocities, a line for a line.
+import io
+import ./grid { Position, Reading, Velocity }
+import ./old_module { OldModule }
+
+// Reads a line such as "128,140".
+fn parse_reading(line: [u8]) -> Reading? {
+  (x, some(y)) = line.cut(',') else return none
+  Reading { x: try u8.of(try x.trim().to_int()), y: try u8.of(try y.trim().to_int()) }
+}
+
+expect parse_reading("0, 255") == Reading { x: 0, y: 255 }
+expect parse_reading(each("", "1", "1,", "1,2,3", "256,0", "0,-1", "1.5,2")) is none
+
+// Answers each line of standard input as it arrives, and returns whether all were readings. A
+// garbled line stops the pointer but not the stream, since it may be its user's only pointer.
+pub fn steer(respond: fn(Position) -> Velocity) -> Bool {
+  var line_number = 0, all_were_readings = true
+  io.each_stdin_line(line => {
+    line_number += 1
+    velocity = if parse_reading(line) is some(reading) {
+      respond(OldModule.center(reading))
+    } else {
+      Log.line("joyfit: line {line_number}: expected X,Y, each from 0 to 255")
+      all_were_readings = false
+      grid.still
+    }
+
+    io.write_stdout("{velocity.x},{velocity.y}\n")
+  })
+
+  all_were_readings
+}
