@@ -14,3 +14,31 @@ pub data Position { x: Coordinate, y: Coordinate }
 pub data Velocity { x: i16, y: i16 }
 
 pub const still = Velocity { x: 0, y: 0 }
+
+// Speeds are compared by their squares, which are exact.
+pub fn Velocity.speed_squared(self) -> Int { Int(@x) * @x + Int(@y) * @y }
+
+// The speed, rounded up to a whole pixel a second.
+pub fn Velocity.speed(self) -> Int { root_rounded_up(@speed_squared()) }
+
+pub fn root_rounded_up(square: Int) -> Int {
+  require 0 <= square
+  claim 0 <= result and square <= result * result
+  claim result == 0 or (result - 1) * (result - 1) < square
+
+  root = square.isqrt()
+  if root * root == square { root } else { root + 1 }
+}
+
+// Every position, in reading order.
+pub fn all_positions() -> List<Position> {
+  claim result.size == position_count
+  claim every position: Position { result[position.index()] == position }
+
+  List.filled_by(position_count, at => Position { x: at % side - rim, y: at / side - rim })
+}
+
+pub const side = 2 * rim + 1
+pub const position_count = side * side
+
+pub fn Position.index(self) -> Int { (@y + rim) * side + @x + rim }

@@ -1,0 +1,52 @@
+// The eight directions. Each is a wedge of 45 degrees that starts at the stick's center.
+import ./grid { Position }
+
+// They're in clockwise order, and (x, y) points along the middle of each wedge.
+pub table Direction | label: Str   | x: Int | y: Int {
+  up                | "up"         | 0      | -1
+  up_right          | "up-right"   | 1      | -1
+  right             | "right"      | 1      | 0
+  down_right        | "down-right" | 1      | 1
+  down              | "down"       | 0      | 1
+  down_left         | "down-left"  | -1     | 1
+  left              | "left"       | -1     | 0
+  up_left           | "up-left"    | -1     | -1
+}
+
+// The direction that's this many eighths of a turn clockwise from this one.
+pub fn Direction.turned(self, eighths: Int) -> Direction {
+  Direction.all[(Int(self) + eighths).floor_mod(8)]
+}
+
+// Whether a position is less than 22.5 degrees from the direction. The tangent of that angle is
+// the square root of 2, less 1.
+pub spec fn Direction.holds(self, position: Position) -> Bool {
+  along = @x * position.x + @y * position.y
+  across = (@x * position.y - @y * position.x).abs()
+  along > 0 and (along + across) * (along + across) < 2 * along * along
+}
+
+// Only the center has no direction.
+pub fn direction_of(position: Position) -> Direction? {
+  claim every direction: Direction { (result == direction) == direction.holds(position) }
+  claim (result is none) == (position.x == 0 and position.y == 0)
+
+  // 29/70 is so near the tangent of 22.5 degrees that no position falls between them.
+  width = position.x.abs()
+  height = position.y.abs()
+  x = if 70 * width < 29 * height { 0 } else { position.x.sign() }
+  y = if 70 * height < 29 * width { 0 } else { position.y.sign() }
+  direction_by_signs(x, y)
+}
+
+table direction_by_signs(x: Int, y: Int) -> Direction? {
+  0  | -1 => :up
+  1  | -1 => :up_right
+  1  | 0  => :right
+  1  | 1  => :down_right
+  0  | 1  => :down
+  -1 | 1  => :down_left
+  -1 | 0  => :left
+  -1 | -1 => :up_left
+  _  | _  => none
+}

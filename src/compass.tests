@@ -1,0 +1,19 @@
+import ./grid
+
+expect direction_of(Position { x: 0, y: 0 }) is none
+expect direction_of(Position { x: 0, y: -1 }) == :up
+expect direction_of(Position { x: 29, y: 12 }) == :right
+expect direction_of(Position { x: 12, y: 5 }) == :down_right
+
+expect Direction.up.turned(-1) == :up_left
+expect Direction.left.turned(3) == :up_right
+
+test "every position has the direction that a protractor gives" {
+  clockwise = ["up", "up-right", "right", "down-right", "down", "down-left", "left", "up-left"]
+  for position in grid.all_positions() {
+    if position == Position { x: 0, y: 0 } { continue }
+    bearing = F64(position.x).atan2(F64(-position.y)).to_degrees()
+    eighths = (bearing / 45.0).round().to_int() else panic("a bearing is finite")
+    expect direction_of(position)?.label == clockwise[eighths.floor_mod(8)]
+  }
+}
