@@ -50,3 +50,18 @@ table direction_by_signs(x: Int, y: Int) -> Direction? {
   -1 | -1 => :up_left
   _  | _  => none
 }
+
+// The direction that a position leans toward from the middle of its own, and how far: 0 percent in
+// the middle, and nearly 100 at their border.
+pub data Lean { toward: Direction, percent: Int } where 0 <= percent <= 100
+
+pub fn lean_of(position: Position) -> Lean {
+  require position.x != 0 or position.y != 0
+
+  direction = direction_of(position) else panic("only the center has no direction")
+  along = direction.x * position.x + direction.y * position.y
+  clockwise = direction.x * position.y - direction.y * position.x
+
+  // At the border, clockwise / along is 100 / 241.4.
+  Lean { toward: direction.turned(clockwise.sign()), percent: 241 * clockwise.abs() / along }
+}

@@ -17,3 +17,8 @@ test "every position has the direction that a protractor gives" {
     expect direction_of(position)?.label == clockwise[eighths.floor_mod(8)]
   }
 }
+
+expect lean_of(Position { x: 9, y: 0 }) == Lean { toward: :right, percent: 0 }
+expect lean_of(Position { x: 20, y: -4 }) == Lean { toward: :up_right, percent: 48 }
+expect lean_of(Position { x: 29, y: 12 }) == Lean { toward: :down_right, percent: 99 }
+expect lean_of(Position { x: 12, y: 5 }) == Lean { toward: :right, percent: 99 }

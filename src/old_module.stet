@@ -5,3 +5,6 @@ pub port OldModule {
   center(reading: Reading) readonly -> Position
   curve(position: Position) readonly -> Velocity
 }
+
+// The old output at every position.
+pub fn old_field() -> grid.Field { grid.Field.of(position => OldModule.curve(position)) }

@@ -39,3 +39,8 @@ test "the curve is symmetric" (position: Position) {
   expect curve(-position.x, position.y) == (-x, y)
   expect curve(position.y, position.x) == (y, x)
 }
+
+test "the old field holds the C curve's answer at every position" {
+  field = old_field()
+  for position in grid.all_positions() { expect field.at(position) == OldModule.curve(position) }
+}

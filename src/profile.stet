@@ -1,0 +1,30 @@
+// What takes the old curve's place: the user's choices, and a table for each unlocked direction.
+import ./compass { Direction }
+import ./resting_zone { Zone }
+
+// In pixels a second. The old module's velocities have 16 bits.
+pub type Speed = Int where 0 <= it <= 32767
+
+// Any slower, and a diagonal would round to no movement.
+pub const slowest = 2
+pub type TopSpeed = Speed where slowest <= it
+
+// A speed for each push beyond the resting zone, from 0 up.
+pub type Table = List<Speed> where it.size == resting_zone.max_push + 1
+
+pub type Curve = locked | fitted(Table)
+
+// `curves` is in the order of Direction.all.
+pub data Profile { zone: Zone, top_speed: TopSpeed, curves: List<Curve> }
+  where curves.size == 8, curves.all(curve => curve.stays_within(top_speed))
+
+fn Curve.stays_within(self, top_speed: Int) -> Bool {
+  match self {
+    :locked => true
+    :fitted(speeds) => speeds.all(speed => speed <= top_speed)
+  }
+}
+
+pub fn Profile.curve(self, direction: Direction) -> read Curve { @curves[Int(direction)] }
+
+pub fn Profile.is_locked(self, direction: Direction) -> Bool { @curve(direction) is :locked }

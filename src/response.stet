@@ -1,0 +1,143 @@
+// The new response: how the pointer moves at each position of the stick.
+import ./compass { Direction }
+import ./grid { Field, Position, Velocity }
+import ./profile { Profile, Speed, Table }
+
+pub type Response { pub readonly profile: Profile, pub readonly old_field: Field }
+  claim not has_conflict(@profile, @old_field)
+
+// Whether a position is outside the resting zone, and in a locked direction.
+spec fn is_kept(profile: Profile, position: Position) -> Bool {
+  not profile.zone.contains(position)
+    and any direction: Direction { direction.holds(position) and profile.is_locked(direction) }
+}
+
+spec fn is_within(velocity: Velocity, speed: Int) -> Bool {
+  velocity.x * velocity.x + velocity.y * velocity.y <= speed * speed
+}
+
+// Whether keeping the locked directions as they were would break the top speed.
+spec fn has_conflict(profile: Profile, old_field: Field) -> Bool {
+  any position: Position { conflicts_at(profile, old_field, position) }
+}
+
+spec fn conflicts_at(profile: Profile, old_field: Field, position: Position) -> Bool {
+  is_kept(profile, position) and not is_within(old_field.at(position), profile.top_speed)
+}
+
+// The fastest of the old speeds that the locks would keep.
+pub data LockTooFast { direction: Direction, speed: Int }
+
+pub fn Response.new(take profile: Profile, take old_field: Field) -> Response {
+  claim fails == has_conflict(old profile, old old_field)
+  claim if succeeds {
+    result.profile == old profile and result.old_field == old old_field
+  }
+
+  var worst: LockTooFast? = none
+  positions = grid.all_positions()
+  for at, position in positions {
+    invariant if worst is some(conflict) {
+      has_conflict(profile, old_field) and conflict.speed > profile.top_speed
+    } else {
+      every seen in positions[..at] { not conflicts_at(profile, old_field, seen) }
+    }
+
+    direction = compass.direction_of(position) else continue
+    if profile.zone.contains(position) or not profile.is_locked(direction) { continue }
+    speed = old_field.at(position).speed()
+    if speed > (worst?.speed else profile.top_speed) { worst = LockTooFast { direction, speed } }
+  }
+
+  if worst is some(conflict) { fail conflict }
+  Response { profile, old_field }
+}
+
+pub fn Response.at(self, position: Position) -> Velocity {
+  // Positions inside the resting zone never move the pointer.
+  claim if @profile.zone.contains(position) { result.x == 0 and result.y == 0 }
+
+  // Outside it, locked directions give exactly the old output.
+  claim if is_kept(@profile, position) { result == @old_field.at(position) }
+
+  // No position exceeds the top speed.
+  claim is_within(result, @profile.top_speed)
+
+  // Whatever the zone is, letting go of the stick stops the pointer.
+  claim if position.x == 0 and position.y == 0 { result.x == 0 and result.y == 0 }
+
+  // Whatever the tables hold, they never send the pointer against the stick.
+  claim if not is_kept(@profile, position) {
+    result.x * position.x >= 0 and result.y * position.y >= 0
+  }
+
+  claim never panics
+
+  if @profile.zone.contains(position) { return grid.still }
+  direction = compass.direction_of(position) else panic("every zone holds the center")
+  match @profile.curve(direction) {
+    :locked => @old_field.at(position)
+    :fitted(speeds) => velocity_toward(position, @blended_speed(speeds, position))
+  }
+}
+
+// Eases from a direction's own table toward its neighbor, so that the speed doesn't jump when a
+// shaking hand crosses their border. Two fitted directions meet halfway. A locked one can't give
+// way, so its neighbor goes all the way to the old speed.
+fn Response.blended_speed(self, speeds: Table, position: Position) -> Speed {
+  require position.x != 0 or position.y != 0
+  claim if speeds.all(speed => speed <= @profile.top_speed) { result <= @profile.top_speed }
+
+  push = @profile.zone.push(position)
+  lean = compass.lean_of(position)
+  match @profile.curve(lean.toward) {
+    :fitted(neighbor) => mix(speeds[push], neighbor[push], lean.percent / 2)
+    :locked => {
+      old_speed = min(@old_field.at(position).speed(), @profile.top_speed)
+      mix(speeds[push], old_speed, lean.percent)
+    }
+  }
+}
+
+fn mix(from: Speed, to: Speed, percent: Int) -> Speed {
+  require 0 <= percent <= 100
+  claim min(from, to) <= result <= max(from, to)
+
+  from + (to - from) * percent / 100
+}
+
+// Lengths are measured in these parts of a step, so that rounding one up costs little speed.
+const fine = 1024
+
+// The length is rounded up and each part toward zero, so rounding never adds speed.
+fn velocity_toward(position: Position, speed: Speed) -> Velocity {
+  require position.x != 0 or position.y != 0
+  claim is_within(result, speed)
+  claim result.x * position.x >= 0 and result.y * position.y >= 0
+
+  x = position.x * fine
+  y = position.y * fine
+  length = grid.root_rounded_up(x * x + y * y)
+  speed_x = scaled(speed, i32(x), length)
+  speed_y = scaled(speed, i32(y), length)
+  prove (speed_x * speed_x + speed_y * speed_y) * length * length <= speed * speed * length * length
+  Velocity { x: i16(speed_x), y: i16(speed_y) }
+}
+
+// The share of a speed that goes along one axis.
+fn scaled(speed: Speed, part: i32, length: Int) -> Int {
+  require 0 < length and part.abs() <= length
+  claim result.abs() <= speed and result * part >= 0
+  claim result * result * length * length <= speed * speed * part * part
+
+  whole = speed * part
+  share = whole / length
+  prove (share * length).abs() <= whole.abs()
+  proof squares_keep_order(share * length, whole)
+  share
+}
+
+proof fn squares_keep_order(small: Int, large: Int) {
+  require small.abs() <= large.abs()
+  claim small * small <= large * large
+}

@@ -1,0 +1,67 @@
+import ./old_module { OldModule }
+import ./profile { Curve }
+import ./resting_zone { Zone }
+
+const zone = Zone { left: 1, right: 6, up: 2, down: 4 }
+
+// Gains `step` pixels a second with each step of push.
+fn ramp(step: Int, top_speed: Int) -> Curve {
+  :fitted(List.filled_by(45, push => Speed(min(push * step, top_speed))))
+}
+
+// Right is locked, up gains 50 a step, and the others gain 10.
+fn right_locked(top_speed: profile.TopSpeed) -> Profile {
+  curves = Direction.all.map(direction => match direction {
+    :right => Curve.locked
+    :up => ramp(50, top_speed)
+    else => ramp(10, top_speed)
+  })
+
+  Profile { zone, top_speed, curves }
+}
+
+fn Response.pair(self, x: grid.Coordinate, y: grid.Coordinate) -> (Int, Int) {
+  velocity = @at(Position { x, y })
+  (Int(velocity.x), Int(velocity.y))
+}
+
+test "each direction follows its own table, from the zone's edge" {
+  response = Response(right_locked(600), old_module.old_field())
+  expect response.pair(0, -2) == (0, 0)
+  expect response.pair(0, -3) == (0, -50)
+  expect response.pair(0, -31) == (0, -600)
+  expect response.pair(-11, 0) == (-100, 0)
+  expect response.pair(-5, 5) == (-35, 35)
+}
+
+test "the resting zone wins over a lock" {
+  response = Response(right_locked(600), old_module.old_field())
+  expect OldModule.curve(Position { x: 6, y: 0 }).x == 31
+  expect response.pair(6, 0) == (0, 0)
+  expect response.pair(7, 0) == (41, 0)
+}
+
+test "speeds meet at the border between two directions" {
+  response = Response(right_locked(600), old_module.old_field())
+
+  // Both are 12 steps from the zone, where up's table gives 600 and up-left's gives 120. The first
+  // is in up and takes 46% of the difference, and the second is in up-left and takes 40%.
+  expect response.at(Position { x: -5, y: -13 }).speed() == 380
+  expect response.at(Position { x: -6, y: -12 }).speed() == 312
+
+  // This is in up-right, whose table gives 200, just across the border from the locked right.
+  border = Position { x: 24, y: -10 }
+  expect (response.at(border).speed() - OldModule.curve(border).speed()).abs() <= 4
+}
+
+test "a lock that's faster than the top speed is refused" {
+  expect Response(right_locked(each(2, 599)), old_module.old_field()) fails LockTooFast {
+    direction: :right,
+    speed: 600,
+  }
+}
+
+test "a lock isn't refused for old speeds that the zone or another direction replaces" {
+  wild = Field.of(at => if at.x <= 6 { Velocity { x: 9999, y: 9999 } } else { grid.still })
+  expect Response(right_locked(2), wild).pair(6, 0) == (0, 0)
+}
