@@ -103,41 +103,28 @@ fn mix(from: Speed, to: Speed, percent: Int) -> Speed {
   require 0 <= percent <= 100
   claim min(from, to) <= result <= max(from, to)
 
-  from + (to - from) * percent / 100
+  (from * (100 - percent) + to * percent) / 100
 }
 
-// Lengths are measured in these parts of a step, so that rounding one up costs little speed.
-const fine = 1024
-
-// The length is rounded up and each part toward zero, so rounding never adds speed.
+// Each axis is rounded toward zero, so rounding never adds speed.
 fn velocity_toward(position: Position, speed: Speed) -> Velocity {
   require position.x != 0 or position.y != 0
   claim is_within(result, speed)
   claim result.x * position.x >= 0 and result.y * position.y >= 0
 
-  x = position.x * fine
-  y = position.y * fine
-  length = grid.root_rounded_up(x * x + y * y)
-  speed_x = scaled(speed, i32(x), length)
-  speed_y = scaled(speed, i32(y), length)
-  prove (speed_x * speed_x + speed_y * speed_y) * length * length <= speed * speed * length * length
-  Velocity { x: i16(speed_x), y: i16(speed_y) }
+  x = share_of(speed, position.x, position.y)
+  y = share_of(speed, position.y, position.x)
+  spec length_squared = position.x * position.x + position.y * position.y
+  prove (x * x + y * y) * length_squared <= speed * speed * length_squared
+  prove x * x + y * y <= speed * speed
+  Velocity { x: i16(position.x.sign() * x), y: i16(position.y.sign() * y) }
 }
 
-// The share of a speed that goes along one axis.
-fn scaled(speed: Speed, part: i32, length: Int) -> Int {
-  require 0 < length and part.abs() <= length
-  claim result.abs() <= speed and result * part >= 0
-  claim result * result * length * length <= speed * speed * part * part
+// The part of a speed that goes along one axis. It's worked out in squares, since a rounded length
+// would make the speed waver as the stick moves straight outward.
+fn share_of(speed: Speed, along: grid.Coordinate, across: grid.Coordinate) -> Speed {
+  require along != 0 or across != 0
+  claim result * result * (along * along + across * across) <= speed * speed * along * along
 
-  whole = speed * part
-  share = whole / length
-  prove (share * length).abs() <= whole.abs()
-  proof squares_keep_order(share * length, whole)
-  share
-}
-
-proof fn squares_keep_order(small: Int, large: Int) {
-  require small.abs() <= large.abs()
-  claim small * small <= large * large
+  (speed * speed * along * along / (along * along + across * across)).isqrt()
 }

@@ -46,7 +46,7 @@ test "speeds meet at the border between two directions" {
 
   // Both are 12 steps from the zone, where up's table gives 600 and up-left's gives 120. The first
   // is in up and takes 46% of the difference, and the second is in up-left and takes 40%.
-  expect response.at(Position { x: -5, y: -13 }).speed() == 380
+  expect response.at(Position { x: -5, y: -13 }).speed() == 379
   expect response.at(Position { x: -6, y: -12 }).speed() == 312
 
   // This is in up-right, whose table gives 200, just across the border from the locked right.
@@ -64,4 +64,9 @@ test "a lock that's faster than the top speed is refused" {
 test "a lock isn't refused for old speeds that the zone or another direction replaces" {
   wild = Field.of(at => if at.x <= 6 { Velocity { x: 9999, y: 9999 } } else { grid.still })
   expect Response(right_locked(2), wild).pair(6, 0) == (0, 0)
+}
+
+test "the velocity depends on the heading, and not on the distance" {
+  steps = each(1..=31)
+  expect velocity_toward(Position { x: steps, y: -steps }, 4557) == Velocity { x: 3222, y: -3222 }
 }

@@ -1,0 +1,105 @@
+// Fits a profile to the user's samples and choices.
+import ./compass { Direction }
+import ./grid { Position }
+import ./profile { Curve, Profile, Speed, Table, TopSpeed }
+import ./resting_zone { Zone }
+
+pub data Choices { top_speed: TopSpeed, locked: List<Direction> = [], zone: Zone? = none }
+
+// Each reaching sample is a place where the user held a comfortable full push.
+pub data Samples { resting: List<Position>, reaching: List<Position> }
+
+// In steps beyond the resting zone.
+pub type Reach = resting_zone.Push where it > 0
+
+pub type Problem = no_resting_samples | no_reaching_samples | rests_at_rim | trapped(Direction)
+
+// A profile, and what the user should know about how it was made.
+pub data Fit { profile: Profile, reaches: List<DirectionReach>, restless_samples: Int }
+
+// With no samples, the reach is an estimate from the directions on each side.
+pub data DirectionReach { direction: Direction, reach: Reach, sample_count: Int }
+
+pub fn fit(samples: Samples, choices: Choices) -> Fit {
+  // The user's choices reach the profile unchanged.
+  claim if succeeds {
+    result.profile.top_speed == choices.top_speed
+      and (choices.zone is none or choices.zone == result.profile.zone)
+      and every direction: Direction {
+        result.profile.is_locked(direction) == choices.locked.has(direction)
+      }
+  }
+
+  // Unless they chose a zone, it holds every place where their hand rested.
+  claim if succeeds and choices.zone is none {
+    every sample in samples.resting { result.profile.zone.contains(sample) }
+  }
+
+  if samples.resting.is_empty() { fail Problem.no_resting_samples }
+  zone = choices.zone else Zone.around(samples.resting) else fail Problem.rests_at_rim
+  reaches = measure_reaches(samples.reaching, zone)
+  curves =
+    Direction.all.map(direction => curve_for(direction, reaches[Int(direction)].reach, choices))
+
+  Fit {
+    profile: Profile { zone, top_speed: choices.top_speed, curves },
+    reaches,
+    restless_samples: samples.resting.count(sample => not zone.contains(sample)),
+  }
+}
+
+fn measure_reaches(reaching: [Position], zone: Zone) -> List<DirectionReach> {
+  var measured = Map<Direction, DirectionReach>()
+  for direction in Direction.all {
+    pushes = reaching
+      .filter(sample => compass.direction_of(sample) == direction)
+      .map(sample => zone.push(sample))
+      .sorted()
+
+    if pushes.is_empty() { continue }
+
+    // The median ignores a spasm or a missed try. Of two middles, the shorter is easier to reach.
+    reach = Reach.of(pushes[(pushes.size - 1) / 2]) else fail Problem.trapped(direction)
+    measured[direction] = DirectionReach { direction, reach, sample_count: pushes.size }
+  }
+
+  if measured.is_empty() { fail Problem.no_reaching_samples }
+  Direction.all.map(direction => measured.get(direction) else estimate_reach(direction, measured))
+}
+
+// Someone who can't hold a diagonal still passes through it, so it needs a table too.
+fn estimate_reach(
+  direction: Direction,
+  measured: Map<Direction, DirectionReach>,
+) -> DirectionReach {
+  sum = nearest_reach(direction, -1, measured) + nearest_reach(direction, 1, measured)
+  DirectionReach { direction, reach: sum / 2, sample_count: 0 }
+}
+
+fn nearest_reach(from: Direction, way: Int, measured: Map<Direction, DirectionReach>) -> Reach {
+  for eighths in 1..8 {
+    if measured.get(from.turned(way * eighths)) is some(found) { return found.reach }
+  }
+
+  panic("some other direction was measured")
+}
+
+fn curve_for(direction: Direction, reach: Reach, choices: Choices) -> Curve {
+  if choices.locked.has(direction) { :locked } else { :fitted(table_for(reach, choices.top_speed)) }
+}
+
+fn table_for(reach: Reach, top_speed: TopSpeed) -> Table {
+  List.filled_by(resting_zone.max_push + 1, push => speed_at(push, reach, top_speed))
+}
+
+// A quarter linear and the rest quadratic, which is close to the old curve's shape. So it starts
+// gently, for small targets, but gets to the top speed at the user's reach and not at the rim.
+fn speed_at(push: resting_zone.Push, reach: Reach, top_speed: TopSpeed) -> Speed {
+  claim result <= top_speed
+  claim (result == 0) == (push == 0)
+  claim if push >= reach { result == top_speed }
+
+  if push == 0 { return 0 }
+  if push >= reach { return top_speed }
+  max(top_speed * push * (reach + 3 * push) / (4 * reach * reach), profile.slowest)
+}

@@ -1,0 +1,99 @@
+import ./old_module
+import ./response { Response }
+
+fn positions(pairs: [(Int, Int)]) -> List<Position> { pairs.map(((x, y)) => Position { x, y }) }
+
+const two_steps = Zone { left: 2, right: 2, up: 2, down: 2 }
+
+// Fits with a zone of two steps, since the hand rests within one.
+fn fit_reaching(pairs: [(Int, Int)]) -> Fit {
+  resting = positions([(-1, -1), (1, 1)])
+  fit(Samples { resting, reaching: positions(pairs) }, Choices { top_speed: 400 })
+}
+
+fn Fit.reach(self, direction: Direction) -> Int { @reaches[Int(direction)].reach }
+
+test "a table rises gently to the top speed at the reach" {
+  expect table_for(5, 400)[..7] == [0, 32, 88, 168, 272, 400, 400]
+  expect table_for(1, 400)[..3] == [0, 400, 400]
+  expect table_for(44, 2)[..3] == [0, 2, 2]
+}
+
+test "a spasm and a missed try don't change the reach" {
+  expect fit_reaching([(-31, 0), (-10, 0), (-1, 0), (-11, 1), (-10, -1)]).reach(:left) == 8
+  expect fit_reaching([(-20, 0), (-10, 0)]).reach(:left) == 8
+}
+
+test "a direction with no samples takes the mean of the nearest on each side" {
+  fitted = fit_reaching([(0, -12), (23, 0)])
+  expect fitted.profile.zone == two_steps
+  expect fitted.reaches.map(each => each.reach) == [10, 15, 21, 15, 15, 15, 15, 15]
+  expect fitted.reaches.map(each => each.sample_count) == [1, 0, 1, 0, 0, 0, 0, 0]
+  expect fit_reaching([(0, 9)]).reaches.all(each => each.reach == 7)
+}
+
+test "samples that can't give a usable fit are refused" {
+  expect fit_reaching([]) fails Problem.no_reaching_samples
+  expect fit_reaching([(0, 0)]) fails Problem.no_reaching_samples
+  expect fit_reaching([(20, 0), (0, 2)]) fails Problem.trapped(:down)
+
+  reaching = positions([(20, 0)])
+  choices = Choices { top_speed: 400 }
+  expect fit(Samples { resting: [], reaching }, choices) fails Problem.no_resting_samples
+  expect fit(
+    Samples { resting: positions([(0, 31)]), reaching },
+    choices,
+  ) fails Problem.rests_at_rim
+}
+
+test "a chosen zone is kept, and the resting samples outside it are counted" {
+  samples = Samples { resting: positions([(0, 31), (2, 2)]), reaching: positions([(20, 0)]) }
+  fitted = fit(samples, Choices { top_speed: 400, zone: two_steps })
+  expect fitted.profile.zone == two_steps and fitted.restless_samples == 1
+}
+
+// Leaves out the samples that would be refused, and adds one on the rim, which no zone holds.
+fn fit_any(reaching: [Position], choices: Choices, zone: Zone) -> Fit {
+  outside = reaching.filter(sample => not zone.contains(sample)) + positions([(31, 0)])
+  fit(Samples { resting: positions([(0, 0)]), reaching: outside }, Choices { ..choices, zone })
+}
+
+test "with no locks, a push always moves, and a longer one is never slower" (
+  reaching: List<Position>,
+  zone: Zone,
+  top_speed: TopSpeed,
+  position: Position,
+) {
+  fitted = fit_any(reaching, Choices { top_speed }, zone)
+  response = Response(fitted.profile, grid.Field.of(_ => grid.still))
+  expect (response.at(position) == grid.still) == zone.contains(position)
+
+  for direction in Direction.all {
+    speeds = List.filled_by(32, steps => {
+      response.at(Position { x: direction.x * steps, y: direction.y * steps }).speed()
+    })
+
+    expect speeds.is_sorted()
+  }
+}
+
+// This uses the real C curve, whose field the proofs take as given.
+test "the three rules hold at every position, whichever directions are locked" {
+  old_field = old_module.old_field()
+  reaching = positions([(0, -12), (9, -9), (-7, 1), (2, 20)])
+  zone = Zone { left: 1, right: 6, up: 0, down: 4 }
+  for mask in 0..256 {
+    locked = Direction.all.filter(direction => ((mask >> Int(direction)) & 1) == 1)
+    top_speed = if locked.is_empty() { 150 } else { 600 }
+    response = Response(fit_any(reaching, Choices { top_speed, locked }, zone).profile, old_field)
+    for position in grid.all_positions() {
+      velocity = response.at(position)
+      expect F64(velocity.x).hypot(F64(velocity.y)) <= F64(top_speed)
+      if -1 <= position.x <= 6 and 0 <= position.y <= 4 {
+        expect velocity == grid.still
+      } else if compass.direction_of(position) is some(direction) and locked.has(direction) {
+        expect velocity == old_field.at(position)
+      }
+    }
+  }
+}
