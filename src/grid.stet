@@ -1,8 +1,10 @@
 // The stick's readings and positions, and the pointer's velocity. As on a screen, x grows to the
 // right and y grows downward.
+import csv
 
 // What the stick's two sensors report.
 pub data Reading { x: u8, y: u8 }
+pub Reading is csv.Csv
 
 // The old module's centering leaves this many steps on each side of the center.
 pub const rim = 31

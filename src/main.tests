@@ -1,7 +1,23 @@
 // These tests run the real main on a simulated machine, with the real C module.
-import server/scenarios { CommandResult, run_command }
+import server/scenarios { CommandResult, run_command, write_file }
 
-fn with_tool(scene: fn()) { scenarios.run(main, autostart: false, scene) }
+const resting: [u8] = embed "../example/resting.csv"
+const reaching: [u8] = embed "../example/reaching.csv"
+
+fn with_tool(scene: fn()) {
+  scenarios.run(
+    main,
+    autostart: false,
+    files: [("sam/resting.csv", resting), ("sam/reaching.csv", reaching)],
+    scene,
+  )
+}
+
+const fit_sam = "fit sam --top-speed 600 --lock right --lock down-right"
+
+fn refusal(exit_code: u8, message: Str) -> CommandResult {
+  CommandResult { exit_code, stderr: "joyfit: {message}\n" }
+}
 
 test "the old module steers" with scenarios {
   with_tool(() => {
@@ -18,5 +34,83 @@ test "a garbled line stops the pointer, and steering goes on" with scenarios {
       stdout: "600,0\n0,0\n-600,0\n",
       stderr: "joyfit: line 2: expected X,Y, each from 0 to 255\n",
     }
+  })
+}
+
+const sam_summary = """
+  Top speed: 600 pixels a second.
+  Resting zone, in steps: 2 left, 4 right, 1 up, 3 down.
+
+  Direction            Reach  Samples  Speed before  Speed now
+  up                      14        5           161        600
+  up-right                18        5           300        600
+  right (locked)          24        5           497        497
+  down-right (locked)     21        5           418        418
+  down                    19        5           320        600
+  down-left               12        5           172        600
+  left                    10        5           108        600
+  up-left                  8        5            77        600
+  Reach is in steps beyond the resting zone. Speeds are at that reach, in pixels a second.
+
+  Of the stick's 3969 positions:
+    1381  exactly as before
+    2545  faster
+      23  slower
+      17  now still
+       3  now moving
+
+  """
+
+test "a fit says what it changes" with scenarios {
+  with_tool(() => {
+    expect run_command(fit_sam) == CommandResult { stdout: sam_summary }
+  })
+}
+
+test "a fit warns of resting samples outside a chosen zone, and marks estimates" with scenarios {
+  with_tool(() => {
+    write_file("sam/reaching.csv", "y,x\n128,0\n")
+    printed = run_command("fit sam --top-speed 500 --resting-zone 1 2 3 4").stdout
+    expect printed.contains(
+      "1 left, 2 right, 3 up, 4 down.\nCareful: 2 resting samples are outside"
+    )
+    expect printed.count("estimated") == 7
+  })
+}
+
+test "choices that can't all be kept are refused, with a way out" with scenarios {
+  with_tool(() => {
+    expect run_command("fit sam --top-speed 599 --lock right") == refusal(
+      1,
+      "locked, right would go faster than the top speed; "
+        + "unlock it, or give a --top-speed of at least 600",
+    )
+
+    expect run_command("fit sam --top-speed 600 --resting-zone 2 2 20 2") == refusal(
+      1,
+      "half or more of the up reaching samples are inside the resting zone; "
+        + "record them again, or give a smaller --resting-zone",
+    )
+  })
+}
+
+test "options out of range are refused" with scenarios {
+  options = each("1", "32768", "9 --lock sideways", "9 --resting-zone 1 1 1 31")
+  with_tool(() => {
+    expect run_command("fit sam --top-speed {options}").exit_code == 2
+  })
+}
+
+test "missing, empty and damaged samples are refused" with scenarios {
+  with_tool(() => {
+    expect run_command("fit kim --top-speed 9")
+      == refusal(2, `"kim/resting.csv": no such file or folder`)
+
+    write_file("sam/reaching.csv", "x,y\n")
+    expect run_command(fit_sam) == refusal(1, "reaching.csv has no samples away from the center")
+    write_file("sam/resting.csv", "x,y\n")
+    expect run_command(fit_sam) == refusal(1, "resting.csv has no samples")
+    write_file("sam/resting.csv", "x,y\n128,128\n128,256\n")
+    expect run_command(fit_sam) == refusal(2, "resting.csv: y: must be from 0 to 255, on line 3")
   })
 }

@@ -3,11 +3,12 @@ import ./compass { Direction }
 import ./resting_zone { Zone }
 
 // In pixels a second. The old module's velocities have 16 bits.
-pub type Speed = Int where 0 <= it <= 32767
+const fastest = 32767
+pub type Speed = Int where 0 <= it <= fastest
 
 // Any slower, and a diagonal would round to no movement.
 pub const slowest = 2
-pub type TopSpeed = Speed where slowest <= it
+pub type TopSpeed = Int where slowest <= it <= fastest
 
 // A speed for each push beyond the resting zone, from 0 up.
 pub type Table = List<Speed> where it.size == resting_zone.max_push + 1

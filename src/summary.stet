@@ -1,0 +1,56 @@
+// Says in words and numbers what a fit changes.
+import unicode
+import ./comparison { Cell, Change }
+import ./fitting { Fit }
+import ./response { Response }
+import ./grid
+
+// `rows` has a row for each direction, under `headings`.
+pub data Summary { facts: List<Text>, rows: List<List<Text>>, counts: List<(Change, Int)> }
+
+pub const headings: List<Text> = ["Direction", "Reach", "Samples", "Speed before", "Speed now"]
+
+pub const explanation =
+  "Reach is in steps beyond the resting zone. " + "Speeds are at that reach, in pixels a second."
+
+pub fn Summary.new(fit: Fit, response: Response, cells: [Cell]) -> Summary {
+  rows = fit.reaches.map(measured => {
+    cell = comparison.at_reach(cells, response, measured.direction, measured.reach)
+    lock = if fit.profile.is_locked(measured.direction) { " (locked)" } else { "" }
+    row: List<Text> = [
+      "{measured.direction.label}{lock}",
+      "{measured.reach}",
+      if measured.sample_count == 0 { "estimated" } else { "{measured.sample_count}" },
+      "{cell.before.speed()}",
+      "{cell.after.speed()}",
+    ]
+
+    row
+  })
+
+  counts = Change.all.map(change => (change, cells.count(cell => cell.change() == change)))
+  Summary { facts: facts_of(fit), rows, counts: counts.filter(((_, count)) => count > 0) }
+}
+
+fn facts_of(fit: Fit) -> List<Text> {
+  zone = fit.profile.zone
+  var facts: List<Text> = [
+    "Top speed: {fit.profile.top_speed} pixels a second.",
+    "Resting zone, in steps: {zone.left} left, {zone.right} right, {zone.up} up, {zone.down} down.",
+  ]
+
+  if fit.restless_samples > 0 {
+    outside = fit.restless_samples.with_noun("resting sample is", "resting samples are")
+    facts.push("Careful: {outside} outside the zone, where the pointer may drift.")
+  }
+
+  facts
+}
+
+pub fn Summary.text(self) -> Text {
+  directions = unicode.format_table([headings] + @rows, [:left, :right, :right, :right, :right])
+  var text = "{@facts.join("\n")}\n\n{directions}{explanation}\n\n"
+  text.add("Of the stick's {grid.position_count} positions:\n")
+  for (change, count) in @counts { text.add("{"{count}".pad_start(6)}  {change.label}\n") }
+  text
+}
