@@ -1,6 +1,7 @@
 // The files in a user's folder.
 import csv
 import io
+import markup
 import ./fitting { Samples }
 import ./grid { Position, Reading }
 import ./old_module { OldModule }
@@ -20,3 +21,5 @@ fn read_positions(folder: Path, file: Str) -> List<Position> {
   readings = csv.decode<Reading>(text, ',') catch e { fail Damaged { file, reason: "{e}" } }
   readings.map(reading => OldModule.center(reading))
 }
+
+pub fn save_map(folder: Path, page: Html) { io.save("{folder}/map.html", page.text()) }

@@ -6,6 +6,7 @@ import ./comparison
 import ./compass { Direction }
 import ./fitting { Choices, Problem }
 import ./folder
+import ./map_page
 import ./old_module { OldModule }
 import ./profile { TopSpeed }
 import ./response { LockTooFast, Response }
@@ -44,7 +45,9 @@ fn propose(path: Path, choices: Choices) {
   fit = fitting.fit(folder.read_samples(path), choices)
   response = Response(fit.profile, old_module.old_field())
   cells = comparison.compare(response)
-  io.write_stdout(Summary(fit, response, cells).text())
+  overview = Summary(fit, response, cells)
+  folder.save_map(path, map_page.render(fit, response, cells, overview))
+  io.write_stdout(overview.text())
 }
 
 fn run(command: Command) -> u8 {

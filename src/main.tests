@@ -1,5 +1,5 @@
 // These tests run the real main on a simulated machine, with the real C module.
-import server/scenarios { CommandResult, run_command, write_file }
+import server/scenarios { CommandResult, read_file, run_command, write_file }
 
 const resting: [u8] = embed "../example/resting.csv"
 const reaching: [u8] = embed "../example/reaching.csv"
@@ -112,5 +112,21 @@ test "missing, empty and damaged samples are refused" with scenarios {
     expect run_command(fit_sam) == refusal(1, "resting.csv has no samples")
     write_file("sam/resting.csv", "x,y\n128,128\n128,256\n")
     expect run_command(fit_sam) == refusal(2, "resting.csv: y: must be from 0 to 255, on line 3")
+  })
+}
+
+test "the map draws every position, as the summary counts it" with scenarios {
+  with_tool(() => {
+    expect run_command(fit_sam).exit_code == 0
+    page = read_file("sam/map.html") else panic("a fit saves its map")
+    expect page.count("</title></rect>") == 3 * 3969
+    expect page.count("fill='#e4e4e4'><title>exactly as before") == 1381
+    expect page.count("<title>faster") == 2545 and page.count("<title>slower") == 23
+    expect page.count("<title>now still") == 17 and page.count("<title>now moving") == 3
+
+    // Twelve steps to the left, on the maps of the changes, the old speed and the new speed.
+    square = "<rect x='-125' y='-5' width='10' height='10'"
+    tips = page.lines().filter(line => line.starts_with(square)).map(line => line.split('>').get(2))
+    expect tips == ["faster: 108 to 600</title", "108</title", "600</title"]
   })
 }

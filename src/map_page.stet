@@ -1,0 +1,156 @@
+// The page that the user looks at before approving. It's one file, with no script.
+import markup
+import ./comparison { Cell, Change }
+import ./compass { Direction }
+import ./fitting { Fit }
+import ./grid { Position, Velocity }
+import ./response { Response }
+import ./summary { Summary }
+
+const style: Html = embed "style.html"
+
+pub fn render(fit: Fit, response: Response, cells: [Cell], overview: Summary) -> Html {
+  fastest = cells.map(cell => max(cell.before.speed(), cell.after.speed())).max()
+    else panic("the grid has positions")
+
+  marks = marks_for(fit, response, cells)
+  changes = picture("What changes", cells.map(cell => change_square(cell, fastest)), marks)
+  before = cells.map(cell => speed_square(cell.position, cell.before, fastest))
+  after = cells.map(cell => speed_square(cell.position, cell.after, fastest))
+
+  """
+    <!doctype html>
+    <html lang="en">
+    <meta charset="utf-8">
+    <meta name="viewport" content="width=device-width, initial-scale=1">
+    <title>Your joystick, fitted</title>
+    {style}
+    <h1>Your joystick, fitted</h1>
+    <p>Each square is a place where the stick can be. The box in the middle is your resting zone,
+    where the pointer stays still. The dashed line is how far you reach.</p>
+    {changes}
+    <ul>{overview.counts.map(((change, count)) => legend_item(change, count))}</ul>
+    <p>A deeper blue or orange is a bigger change. Even the smallest shows, as a pale speck.</p>
+    <h2>Speed</h2>
+    <p>White is still, and the darkest green is {fastest} pixels a second.</p>
+    <div class="pair">{picture("Before", before, marks)}{picture("Now", after, marks)}</div>
+    <h2>In numbers</h2>
+    {numbers(overview)}
+    </html>
+    """
+}
+
+fn numbers(overview: Summary) -> Html {
+  var facts = List<Html>(), headings = List<Html>(), rows = List<Html>()
+  for fact in overview.facts { facts.push("<p>{fact}</p>") }
+  for heading in summary.headings { headings.push("<th>{heading}</th>") }
+  for row in overview.rows {
+    var entries = List<Html>()
+    for entry in row { entries.push("<td>{entry}</td>") }
+    rows.push("<tr>{entries}</tr>\n")
+  }
+
+  "{facts}<table><tr>{headings}</tr>\n{rows}</table><p>{summary.explanation}</p>"
+}
+
+data Color { red: Int, green: Int, blue: Int }
+
+// Blue and orange can be told apart with the common kinds of color blindness.
+table color_of(change: Change) -> Color {
+  :same    => Color { red: 228, green: 228, blue: 228 }
+  :faster  => Color { red: 0, green: 100, blue: 190 }
+  :slower  => Color { red: 220, green: 100, blue: 0 }
+  :stopped => Color { red: 60, green: 60, blue: 60 }
+  :started => Color { red: 200, green: 40, blue: 150 }
+  :turned  => Color { red: 240, green: 220, blue: 40 }
+}
+
+const speed_color = Color { red: 10, green: 125, blue: 95 }
+
+// The color at a strength from 0, which is white, to 100.
+fn Color.tint(self, percent: Int) -> Text {
+  channels = [@red, @green, @blue].map(full => (255 - (255 - full) * percent / 100).hex(2))
+  "#{channels.join("")}"
+}
+
+// The smallest amount still gets the `faintest` strength, so that it can't pass for none.
+fn strength(amount: Int, most: Int, faintest: Int) -> Int {
+  if amount == 0 { faintest } else { faintest + (100 - faintest) * amount / most }
+}
+
+fn change_square(cell: Cell, fastest: Int) -> Html {
+  change = cell.change()
+  before = cell.before.speed()
+  after = cell.after.speed()
+  percent = if change is :faster | :slower {
+    strength((after - before).abs(), fastest, 25)
+  } else {
+    100
+  }
+
+  square(cell.position, color_of(change).tint(percent), "{change.label}: {before} to {after}")
+}
+
+fn speed_square(position: Position, velocity: Velocity, fastest: Int) -> Html {
+  percent = if velocity == grid.still { 0 } else { strength(velocity.speed(), fastest, 10) }
+  square(position, speed_color.tint(percent), "{velocity.speed()}")
+}
+
+// A step of the stick is this many units in a picture.
+const unit = 10
+
+fn square(position: Position, fill: Str, tip: Str) -> Html {
+  x = position.x * unit - unit / 2
+  y = position.y * unit - unit / 2
+  "<rect x='{x}' y='{y}' width='{unit}' height='{unit}' fill='{fill}'><title>{tip}</title></rect>\n"
+}
+
+fn legend_item(change: Change, count: Int) -> Html {
+  """
+    <li><svg class="swatch" viewBox="0 0 1 1"><rect width="1" height="1"
+    fill="{color_of(change).tint(100)}"/></svg> {count} {change.label}</li>
+    """
+}
+
+fn picture(caption: Str, squares: [Html], marks: Html) -> Html {
+  """
+    <figure><figcaption>{caption}</figcaption>
+    <svg class="map" viewBox="-360 -360 720 720" role="img" aria-label="{caption}">
+    <g shape-rendering="crispEdges">{squares}</g>
+    {marks}</svg></figure>
+    """
+}
+
+// What's drawn over each picture: the resting zone, the reach, and the directions.
+fn marks_for(fit: Fit, response: Response, cells: [Cell]) -> Html {
+  zone = fit.profile.zone
+  reach = fit.reaches.map(measured => {
+    at = comparison.at_reach(cells, response, measured.direction, measured.reach).position
+    "{at.x * unit},{at.y * unit}"
+  })
+
+  labels = Direction.all.map(direction => label(direction, fit.profile.is_locked(direction)))
+
+  // The borders leave the grid at 315 units out and 315 * tan(22.5 degrees) to the side.
+  """
+    <g fill="none" stroke="#000" pointer-events="none">
+    <path d="M-315,-130 315,130 M-315,130 315,-130 M-130,-315 130,315 M130,-315 -130,315" opacity="0.3"/>
+    <rect x="{-zone.left * unit - unit / 2}" y="{-zone.up * unit - unit / 2}" stroke-width="3"
+    width="{(zone.left + zone.right + 1) * unit}" height="{(zone.up + zone.down + 1) * unit}"/>
+    <polygon points="{reach.join(" ")}" stroke-width="3" stroke-dasharray="9 6"/>
+    </g>
+    <g font-size="22" text-anchor="middle">{labels}</g>
+    """
+}
+
+// Labels go around the grid, and those at its sides are turned to fit.
+fn label(direction: Direction, is_locked: Bool) -> Html {
+  text = if is_locked { "{direction.label} (locked)" } else { "{direction.label}" }
+  place = if direction.y == 0 {
+    "translate({direction.x * 330} 0) rotate({direction.x * 90})"
+  } else {
+    "translate({direction.x * 230} {direction.y * 338 + 8})"
+  }
+
+  "<text transform='{place}'>{text}</text>"
+}
