@@ -65,7 +65,10 @@ test "with no locks, a push always moves, and a longer one is never slower" (
   position: Position,
 ) {
   fitted = fit_any(reaching, Choices { top_speed }, zone)
-  response = Response(fitted.profile, grid.Field.of(_ => grid.still))
+  response = Response(fitted.profile, grid.Field {
+    velocities: List.filled(grid.position_count, grid.still),
+  })
+
   expect (response.at(position) == grid.still) == zone.contains(position)
 
   for direction in Direction.all {

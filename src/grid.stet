@@ -45,11 +45,7 @@ pub const position_count = side * side
 
 pub fn Position.index(self) -> Int { (@y + rim) * side + @x + rim }
 
-// A velocity for each position.
-pub type Field { velocities: List<Velocity> } where velocities.size == position_count
-
-pub fn Field.of(velocity_at: fn(Position) -> Velocity) -> Field {
-  Field { velocities: all_positions().map(position => velocity_at(position)) }
-}
+// A velocity for each position, in the order of all_positions.
+pub data Field { velocities: List<Velocity> } where velocities.size == position_count
 
 pub fn Field.at(self, position: Position) -> Velocity { @velocities[position.index()] }

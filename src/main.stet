@@ -16,8 +16,10 @@ import ./summary { Summary }
 
 // Fits a pointer joystick's response to its user's reach.
 type Command =
-  | fit(folder: cli.File, FitOptions)  // fit to the folder's resting.csv and reaching.csv
-  | old_curve                          // turn readings into velocities with the old module alone
+  | fit(folder: cli.File, FitOptions)      // fit to the folder's resting.csv and reaching.csv
+  | approve(folder: cli.File, code: Text)  // accept the fit, by the code on its map
+  | steer(folder: cli.File)                // turn readings into velocities with the approved fit
+  | old_curve                              // do the same with the old module alone
 
 data FitOptions {
   top_speed: TopSpeed,                              // the fastest that the pointer may go
@@ -46,20 +48,32 @@ fn propose(path: Path, choices: Choices) {
   response = Response(fit.profile, old_module.old_field())
   cells = comparison.compare(response)
   overview = Summary(fit, response, cells)
-  folder.save_map(path, map_page.render(fit, response, cells, overview))
-  io.write_stdout(overview.text())
+  folder.save_proposal(path, response.profile, map_page.render(fit, response, cells, overview))
+  io.write_stdout("{overview.text()}\nOpen map.html to see the changes, and the code to approve.\n")
 }
 
 fn run(command: Command) -> u8 {
-  all_were_readings = match command {
-    :fit(named, options) => {
-      propose(named.path(), options.choices())
-      true
+  match command {
+    :fit(named, options) => propose(named.path(), options.choices())
+    :approve(named, code) => {
+      folder.approve(named.path(), code)
+      io.write_stdout("Approved.\n")
     }
-    :old_curve => steering.steer(position => OldModule.curve(position))
+    :steer(named) => {
+      approved = folder.read_approved(named.path())
+      if not steering.steer(position => approved.response.at(position)) { return 1 }
+    }
+    :old_curve => if not steering.steer(position => OldModule.curve(position)) { return 1 }
   }
 
-  if all_were_readings { 0 } else { 1 }
+  0
+}
+
+table explain_unapproved(reason: folder.Unapproved) -> Str {
+  :no_proposal   => "there's no fit to approve; run fit first"
+  :wrong_code    => "that isn't the latest fit's code; look at map.html, or run fit again"
+  :no_approval   => "no fit has been approved; run fit, and then approve"
+  :changed_since => "approved.json or the old curve has changed since the approval; run fit again"
 }
 
 fn explain_problem(problem: Problem) -> Text {
@@ -88,6 +102,7 @@ fn main() -> u8 {
     match e {
       Problem(problem) => report(1, explain_problem(problem))
       LockTooFast(lock) => report(1, explain_lock(lock))
+      folder.Unapproved(reason) => report(1, explain_unapproved(reason))
       folder.Damaged(damaged) => report(2, "{damaged.file}: {damaged.reason}")
       io.Error(error) => report(2, "{error}")
     }

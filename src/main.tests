@@ -1,5 +1,7 @@
 // These tests run the real main on a simulated machine, with the real C module.
-import server/scenarios { CommandResult, read_file, run_command, write_file }
+import server/scenarios {
+  CommandResult, check_all_or_nothing, check_concurrent, read_file, run_command, write_file,
+}
 
 const resting: [u8] = embed "../example/resting.csv"
 const reaching: [u8] = embed "../example/reaching.csv"
@@ -58,6 +60,8 @@ const sam_summary = """
       23  slower
       17  now still
        3  now moving
+
+  Open map.html to see the changes, and the code to approve.
 
   """
 
@@ -129,4 +133,95 @@ test "the map draws every position, as the summary counts it" with scenarios {
     tips = page.lines().filter(line => line.starts_with(square)).map(line => line.split('>').get(2))
     expect tips == ["faster: 108 to 600</title", "108</title", "600</title"]
   })
+}
+
+fn file_text(path: Str) -> Text { read_file(path) else panic("the file was saved") }
+
+// Runs a fit, and returns the code on its map.
+fn code_from(fit: Str) -> Text {
+  expect run_command(fit).exit_code == 0
+  (_, some(rest)) = file_text("sam/map.html").cut_text(`id="code">`) else panic("a map has a code")
+  rest.first_bytes(8)
+}
+
+fn approve_fit(fit: Str) {
+  expect run_command("approve sam {code_from(fit)}") == CommandResult { stdout: "Approved.\n" }
+}
+
+// At rest, at Sam's reach to the left, and part of the way to the right.
+const readings = "144,132\n80,128\n176,128\n"
+const sam_steers = CommandResult { stdout: "0,0\n-600,0\n108,0\n" }
+const slow_fit = "fit sam --top-speed 200"
+
+fn steer_sam() -> CommandResult { run_command("steer sam", input: readings) }
+
+test "a fit steers only once it's approved" with scenarios {
+  with_tool(() => {
+    expect run_command("approve sam 0") == refusal(1, "there's no fit to approve; run fit first")
+    code = code_from(fit_sam)
+    expect run_command("approve sam {code[..7]}").exit_code == 1
+    expect steer_sam() == refusal(1, "no fit has been approved; run fit, and then approve")
+    expect run_command("approve sam {code.upper_ascii()}").exit_code == 0
+    expect steer_sam() == sam_steers
+  })
+}
+
+test "a new fit leaves the approved one in use, and needs its own code" with scenarios {
+  with_tool(() => {
+    first = code_from(fit_sam)
+    expect run_command("approve sam {first}").exit_code == 0
+    second = code_from(slow_fit)
+    expect run_command("approve sam {first}")
+      == refusal(1, "that isn't the latest fit's code; look at map.html, or run fit again")
+    expect steer_sam() == sam_steers
+    expect run_command("approve sam {second}").exit_code == 0
+    expect steer_sam() == CommandResult { stdout: "0,0\n-200,0\n33,0\n" }
+  })
+}
+
+test "an approved fit that has been edited doesn't steer" with scenarios {
+  with_tool(() => {
+    approve_fit(fit_sam)
+    saved = file_text("sam/approved.json")
+    write_file("sam/approved.json", saved.replace(`"left":2`, `"left":1`))
+    expect steer_sam()
+      == refusal(1, "approved.json or the old curve has changed since the approval; run fit again")
+
+    for damaged in [
+      saved.replace(`"top_speed":600`, `"top_speed":599`),
+      saved.replace(`"locked",`, ""),
+    ] {
+      write_file("sam/approved.json", damaged)
+      outcome = steer_sam()
+      expect outcome.exit_code == 2 and outcome.stdout == ""
+    }
+  })
+}
+
+test "a different old curve needs a new approval" with scenarios {
+  with_tool(() => {
+    approve_fit(fit_sam)
+    var velocities = copy old_module.old_field().velocities
+    velocities[0].x += 1
+    OldModule.curve_each.answer_next(velocities)
+    expect steer_sam().exit_code == 1
+  })
+}
+
+test "an interrupted approval leaves the old fit or the new one" with scenarios {
+  set_time_limit(120s)
+  with_tool(() => {
+    approve_fit(fit_sam)
+    check_all_or_nothing("approve sam {code_from(slow_fit)}")
+  })
+}
+
+test "two fits at once leave a map that goes with the proposal" with scenarios {
+  set_time_limit(120s)
+  with_tool(() => check_concurrent(fit_sam, slow_fit))
+}
+
+test "an approval during another fit accepts only its own map" with scenarios {
+  set_time_limit(120s)
+  with_tool(() => check_concurrent("approve sam {code_from(fit_sam)}", slow_fit))
 }

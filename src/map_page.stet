@@ -1,5 +1,6 @@
 // The page that the user looks at before approving. It's one file, with no script.
 import markup
+import ./approval
 import ./comparison { Cell, Change }
 import ./compass { Direction }
 import ./fitting { Fit }
@@ -36,6 +37,9 @@ pub fn render(fit: Fit, response: Response, cells: [Cell], overview: Summary) ->
     <div class="pair">{picture("Before", before, marks)}{picture("Now", after, marks)}</div>
     <h2>In numbers</h2>
     {numbers(overview)}
+    <h2>Does it look right?</h2>
+    <p>Nothing changes until you say so. If it does, run <code>joyfit approve</code> with your folder
+    and this code: <strong id="code">{approval.code_of(response)}</strong></p>
     </html>
     """
 }

@@ -14,3 +14,11 @@ static Velocity old_module_curve(Position position) {
       joystick_curve((struct joystick_position){(int8_t)position.x, (int8_t)position.y});
   return (Velocity){.x = velocity.x, .y = velocity.y};
 }
+
+static VelocityList old_module_curve_each(PositionList positions) {
+  VelocityList velocities = {0};
+  for (size_t at = 0; at < positions.size; at++) {
+    stet_push(&velocities, old_module_curve(positions.data[at]));
+  }
+  return velocities;
+}

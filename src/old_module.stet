@@ -4,7 +4,12 @@ import ./grid { Position, Reading, Velocity }
 pub port OldModule {
   center(reading: Reading) readonly -> Position
   curve(position: Position) readonly -> Velocity
+
+  // The same for many positions, since each call crosses into another process.
+  curve_each(positions: [Position]) readonly -> List<Velocity>
 }
 
 // The old output at every position.
-pub fn old_field() -> grid.Field { grid.Field.of(position => OldModule.curve(position)) }
+pub fn old_field() -> grid.Field {
+  grid.Field { velocities: OldModule.curve_each(grid.all_positions()) }
+}

@@ -1,4 +1,5 @@
 // What takes the old curve's place: the user's choices, and a table for each unlocked direction.
+import json { Json }
 import ./compass { Direction }
 import ./resting_zone { Zone }
 
@@ -18,6 +19,8 @@ pub type Curve = locked | fitted(Table)
 // `curves` is in the order of Direction.all.
 pub data Profile { zone: Zone, top_speed: TopSpeed, curves: List<Curve> }
   where curves.size == 8, curves.all(curve => curve.stays_within(top_speed))
+
+pub Profile is Json { is_saved = true }
 
 fn Curve.stays_within(self, top_speed: Int) -> Bool {
   match self {

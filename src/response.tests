@@ -62,7 +62,11 @@ test "a lock that's faster than the top speed is refused" {
 }
 
 test "a lock isn't refused for old speeds that the zone or another direction replaces" {
-  wild = Field.of(at => if at.x <= 6 { Velocity { x: 9999, y: 9999 } } else { grid.still })
+  fast = Velocity { x: 9999, y: 9999 }
+  wild = Field {
+    velocities: grid.all_positions().map(at => if at.x <= 6 { fast } else { grid.still }),
+  }
+
   expect Response(right_locked(2), wild).pair(6, 0) == (0, 0)
 }
 
