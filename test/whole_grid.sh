@@ -1,0 +1,37 @@
+#!/bin/sh
+# Fits to a million samples, approves, and sends all 65,536 raw readings through the built program.
+# The three rules of SPEC.md are then checked on what it printed, with none of its own code.
+set -eu
+
+mkdir kim
+awk 'BEGIN { print "x,y"; for (i = 0; i < 500000; i++) print 124 + i % 21 "," 120 + i % 13 }' \
+  > kim/resting.csv
+awk 'BEGIN {
+  print "x,y"
+  for (i = 0; i < 500000; i++) {
+    reach = 85 + 35 * cos(i)
+    print int(128 + reach * cos(i)) "," int(128 + reach * sin(i))
+  }
+}' > kim/reaching.csv
+awk 'BEGIN { for (y = 0; y < 256; y++) for (x = 0; x < 256; x++) print x "," y }' > readings
+
+"$PROGRAM" fit kim --top-speed 640 --lock right --lock up-left --resting-zone 3 5 4 2 > summary
+"$PROGRAM" approve kim "$(sed -n 's/.*id="code">\([0-9a-f]*\)<.*/\1/p' kim/map.html)"
+"$PROGRAM" steer kim < readings > new
+"$PROGRAM" old-curve < readings > old
+
+paste -d , readings old new | awk -F , '
+  function center(raw) { return raw == 0 ? -31 : int((raw - 128) / 4) }
+  function wrong(why) { print why ": " $0; failed = 1; exit }
+  {
+    x = center($1); y = center($2); degrees = atan2(y, x) * 45 / atan2(1, 1)
+    is_still = $5 == 0 && $6 == 0
+    if (NF != 6) wrong("no answer")
+    if ($5 * $5 + $6 * $6 > 640 * 640) wrong("too fast")
+    if (-3 <= x && x <= 5 && -4 <= y && y <= 2) {
+      if (!is_still) wrong("moves at rest")
+    } else if ((-22.5 < degrees && degrees < 22.5) || (-157.5 < degrees && degrees < -112.5)) {
+      if ($3 != $5 || $4 != $6) wrong("a locked direction changed")
+    } else if (is_still) wrong("a push does nothing")
+  }
+  END { exit failed || NR != 65536 }'
