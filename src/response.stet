@@ -114,8 +114,6 @@ fn velocity_toward(position: Position, speed: Speed) -> Velocity {
 
   x = share_of(speed, position.x, position.y)
   y = share_of(speed, position.y, position.x)
-  spec length_squared = position.x * position.x + position.y * position.y
-  prove (x * x + y * y) * length_squared <= speed * speed * length_squared
   prove x * x + y * y <= speed * speed
   Velocity { x: i16(position.x.sign() * x), y: i16(position.y.sign() * y) }
 }
