@@ -16,3 +16,23 @@
 4. When I let go of the stick the pointer stops, and a fitted direction never sends it backward.
 5. The map shows every position that changes, and calls none unchanged that isn't.
 6. Nothing steers my pointer but a fit whose map I approved.
+
+## Other rules that a user would notice
+- Directions are measured from the stick's center, as in the old module, even if the hand rests
+  off-center. The resting zone is a box that always holds the center, and its edge is inside it.
+- A direction's reach is the median of its samples' distances beyond the resting zone, or the
+  shorter of two middles. Its table gets to the top speed there, and stays at it.
+- A direction with no reaching samples takes the mean of the nearest measured one on each side, and
+  is marked as estimated.
+- A fit is refused if half or more of a direction's reaching samples are inside the resting zone,
+  even if it's locked. It's also refused with no resting samples, or no reaching ones off the center.
+- Every resting sample counts toward the default zone, spasms included. If that zone would meet the
+  rim, the fit is refused. A chosen zone that leaves samples out gets a warning.
+- Away from the middle of an unlocked direction, its speed eases toward its neighbor's. So beside a
+  slower neighbor, a full push is below the top speed.
+- The top speed is from 2 to 32,767, and limits the length of the velocity, not each axis.
+- The approval code is only on the map, and may be typed in either case.
+- `fit` writes proposal.json and map.html, and `approve` writes approved.json. A new fit leaves the
+  approved one in use, and `steer` reads it once, as it starts.
+- If approved.json or the old curve changes what any position does, `steer` refuses to start.
+- A garbled line is answered with `0,0` and reported, and steering goes on.
