@@ -50,6 +50,9 @@ For any tables, and whatever velocities the old curve gives:
   resting sample.
 - The comparison covers every position, and calls one unchanged exactly when it is.
 
+The claims share a few one-line lookups with the code: whether a position is in the zone, whether a
+direction is locked, and a position's old velocity. Those are only tested.
+
 ## What's only tested or checked
 The C code isn't proved. It runs in a sandbox, and the range of its answers is checked on every call.
 The approval code is checked each time `approve` or `steer` starts.
