@@ -50,8 +50,8 @@ For any tables, and whatever velocities the old curve gives:
   resting sample.
 - The comparison covers every position, and calls one unchanged exactly when it is.
 
-The claims share a few one-line lookups with the code: whether a position is in the zone, whether a
-direction is locked, and a position's old velocity. Those are only tested.
+The claims have their own definitions of being in the zone, of a locked direction and of a position's
+old velocity, and the code's lookups are proved to agree with them.
 
 ## What's only tested or checked
 The C code isn't proved. It runs in a sandbox, and the range of its answers is checked on every call.

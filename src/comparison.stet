@@ -31,8 +31,11 @@ pub fn compare(response: Response) -> List<Cell> {
   // No position is left out, and each shows what the pointer would really do.
   claim result.size == grid.position_count
   claim every position: Position {
-    result[position.index()]
-      == Cell { position, before: response.old_field.at(position), after: response.at(position) }
+    result[position.index()] == Cell {
+      position,
+      before: response.old_field.listed(position),
+      after: response.at(position),
+    }
   }
 
   grid.all_positions().map(position => {

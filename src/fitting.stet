@@ -26,13 +26,13 @@ pub fn fit(samples: Samples, choices: Choices) -> Fit {
     result.profile.top_speed == choices.top_speed
       and (choices.zone is none or choices.zone == result.profile.zone)
       and every direction: Direction {
-        result.profile.is_locked(direction) == choices.locked.has(direction)
+        result.profile.locks(direction) == choices.locked.has(direction)
       }
   }
 
   // Unless they chose a zone, it holds every place where their hand rested.
   claim if succeeds and choices.zone is none {
-    every sample in samples.resting { result.profile.zone.contains(sample) }
+    every sample in samples.resting { result.profile.zone.holds(sample) }
   }
 
   if samples.resting.is_empty() { fail Problem.no_resting_samples }

@@ -48,4 +48,14 @@ pub fn Position.index(self) -> Int { (@y + rim) * side + @x + rim }
 // A velocity for each position, in the order of all_positions.
 pub data Field { velocities: List<Velocity> } where velocities.size == position_count
 
-pub fn Field.at(self, position: Position) -> Velocity { @velocities[position.index()] }
+// The velocity that's listed for a position, in rows from the top left. Claims use this and not
+// `at`, so that a slip there can't change a rule as well.
+pub spec fn Field.listed(self, position: Position) -> Velocity {
+  @velocities[63 * (position.y + 31) + position.x + 31]
+}
+
+pub fn Field.at(self, position: Position) -> Velocity {
+  claim result == @listed(position)
+
+  @velocities[position.index()]
+}

@@ -29,6 +29,33 @@ fn Curve.stays_within(self, top_speed: Int) -> Bool {
   }
 }
 
-pub fn Profile.curve(self, direction: Direction) -> read Curve { @curves[Int(direction)] }
+// The curve that's listed in a direction's place. Claims use this and `locks`, and not the two
+// lookups below, so that a slip in those can't change a rule as well.
+pub spec fn Profile.listed_curve(self, direction: Direction) -> Curve {
+  match direction {
+    :up => @curves[0]
+    :up_right => @curves[1]
+    :right => @curves[2]
+    :down_right => @curves[3]
+    :down => @curves[4]
+    :down_left => @curves[5]
+    :left => @curves[6]
+    :up_left => @curves[7]
+  }
+}
 
-pub fn Profile.is_locked(self, direction: Direction) -> Bool { @curve(direction) is :locked }
+pub spec fn Profile.locks(self, direction: Direction) -> Bool {
+  @listed_curve(direction) is not :fitted(_)
+}
+
+pub fn Profile.curve(self, direction: Direction) -> read Curve {
+  claim result == @listed_curve(direction)
+
+  @curves[Int(direction)]
+}
+
+pub fn Profile.is_locked(self, direction: Direction) -> Bool {
+  claim result == @locks(direction)
+
+  @curve(direction) is :locked
+}

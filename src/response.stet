@@ -8,8 +8,8 @@ pub type Response { pub readonly profile: Profile, pub readonly old_field: Field
 
 // Whether a position is outside the resting zone, and in a locked direction.
 spec fn is_kept(profile: Profile, position: Position) -> Bool {
-  not profile.zone.contains(position)
-    and any direction: Direction { direction.holds(position) and profile.is_locked(direction) }
+  not profile.zone.holds(position)
+    and any direction: Direction { direction.holds(position) and profile.locks(direction) }
 }
 
 spec fn is_within(velocity: Velocity, speed: Int) -> Bool {
@@ -22,7 +22,7 @@ spec fn has_conflict(profile: Profile, old_field: Field) -> Bool {
 }
 
 spec fn conflicts_at(profile: Profile, old_field: Field, position: Position) -> Bool {
-  is_kept(profile, position) and not is_within(old_field.at(position), profile.top_speed)
+  is_kept(profile, position) and not is_within(old_field.listed(position), profile.top_speed)
 }
 
 // The fastest of the old speeds that the locks would keep.
@@ -55,10 +55,10 @@ pub fn Response.new(take profile: Profile, take old_field: Field) -> Response {
 
 pub fn Response.at(self, position: Position) -> Velocity {
   // Positions inside the resting zone never move the pointer.
-  claim if @profile.zone.contains(position) { result.x == 0 and result.y == 0 }
+  claim if @profile.zone.holds(position) { result.x == 0 and result.y == 0 }
 
   // Outside it, locked directions give exactly the old output.
-  claim if is_kept(@profile, position) { result == @old_field.at(position) }
+  claim if is_kept(@profile, position) { result == @old_field.listed(position) }
 
   // No position exceeds the top speed.
   claim is_within(result, @profile.top_speed)
