@@ -14,6 +14,11 @@ import ./resting_zone { Extent, Zone }
 import ./steering
 import ./summary { Summary }
 
+// The old output that any response keeps, or is compared with, is the C module's.
+claim before Response.new(_, old_field) {
+  any old_module.old_field() returned collected { collected == old_field }
+}
+
 // Fits a pointer joystick's response to its user's reach.
 type Command =
   | fit(folder: cli.File, FitOptions)      // fit to the folder's resting.csv and reaching.csv

@@ -11,5 +11,12 @@ pub port OldModule {
 
 // The old output at every position.
 pub fn old_field() -> grid.Field {
+  // The C module is asked about every position, and each answer is kept for the position asked.
+  claim any OldModule.curve_each(asked) returned answers {
+    answers.size == asked.size
+      and (every position: Position { asked.has(position) })
+      and every at, position in asked { result.listed(position) == answers[at] }
+  }
+
   grid.Field { velocities: OldModule.curve_each(grid.all_positions()) }
 }
