@@ -20,6 +20,28 @@ pub data Fit { profile: Profile, reaches: List<DirectionReach>, restless_samples
 // With no samples, the reach is an estimate from the directions on each side.
 pub data DirectionReach { direction: Direction, reach: Reach, sample_count: Int }
 
+// How far beyond the zone each of a direction's samples is.
+spec fn pushes_toward(direction: Direction, reaching: [Position], zone: Zone) -> [Int] {
+  reaching.filter(sample => direction.holds(sample)).map(sample => Int(zone.push(sample)))
+}
+
+// Fewer than half of the pushes fall short of it, and at least half go no farther.
+spec fn is_median(reach: Int, pushes: [Int]) -> Bool {
+  2 * pushes.count(push => push < reach) < pushes.size <= 2 * pushes.count(push => push <= reach)
+}
+
+spec fn is_measured(measured: DirectionReach, pushes: [Int]) -> Bool {
+  measured.sample_count == pushes.size and (pushes.size == 0 or is_median(measured.reach, pushes))
+}
+
+// Whether each direction is in its place, with the count and the median of its own samples.
+spec fn are_measured(reaches: [DirectionReach], reaching: [Position], zone: Zone) -> Bool {
+  reaches.size == 8 and every at, measured in reaches {
+    measured.direction == Direction.all[at]
+      and is_measured(measured, pushes_toward(measured.direction, reaching, zone))
+  }
+}
+
 pub fn fit(samples: Samples, choices: Choices) -> Fit {
   // The user's choices reach the profile unchanged.
   claim if succeeds {
@@ -33,6 +55,11 @@ pub fn fit(samples: Samples, choices: Choices) -> Fit {
   // Unless they chose a zone, it holds every place where their hand rested.
   claim if succeeds and choices.zone is none {
     every sample in samples.resting { result.profile.zone.holds(sample) }
+  }
+
+  // A direction's reach comes from that direction's samples.
+  claim if succeeds {
+    are_measured(result.reaches, samples.reaching, result.profile.zone)
   }
 
   if samples.resting.is_empty() { fail Problem.no_resting_samples }
@@ -49,36 +76,55 @@ pub fn fit(samples: Samples, choices: Choices) -> Fit {
 }
 
 fn measure_reaches(reaching: [Position], zone: Zone) -> List<DirectionReach> {
-  var measured = Map<Direction, DirectionReach>()
-  for direction in Direction.all {
-    pushes = reaching
-      .filter(sample => compass.direction_of(sample) == direction)
-      .map(sample => zone.push(sample))
-      .sorted()
+  claim if succeeds { are_measured(result, reaching, zone) }
 
-    if pushes.is_empty() { continue }
+  measured = Direction.all.map(direction => measure_reach(direction, reaching, zone))
+  if measured.all(found => found is none) { fail Problem.no_reaching_samples }
+  Direction.all.map(direction => measured[Int(direction)] else estimate_reach(direction, measured))
+}
 
-    // The median ignores a spasm or a missed try. Of two middles, the shorter is easier to reach.
-    reach = Reach.of(pushes[(pushes.size - 1) / 2]) else fail Problem.trapped(direction)
-    measured[direction] = DirectionReach { direction, reach, sample_count: pushes.size }
+// Returns none if the direction has no samples.
+fn measure_reach(direction: Direction, reaching: [Position], zone: Zone) -> DirectionReach? {
+  spec wanted = pushes_toward(direction, reaching, zone)
+  claim fails == is_median(0, wanted)
+  claim if succeeds { (result is none) == (wanted.size == 0) }
+  claim if succeeds and result is some(measured) {
+    measured.direction == direction and is_measured(measured, wanted)
   }
 
-  if measured.is_empty() { fail Problem.no_reaching_samples }
-  Direction.all.map(direction => measured.get(direction) else estimate_reach(direction, measured))
+  pushes = reaching
+    .filter(sample => compass.direction_of(sample) == direction)
+    .map(sample => Int(zone.push(sample)))
+
+  prove pushes == wanted
+  if pushes.is_empty() { return none }
+  reach = Reach.of(median(pushes)) else fail Problem.trapped(direction)
+  DirectionReach { direction, reach, sample_count: pushes.size }
+}
+
+// The median ignores a spasm or a missed try. Of two middles, the shorter is easier to reach.
+fn median(pushes: [Int]) -> Int {
+  require not pushes.is_empty()
+  claim is_median(result, pushes) and pushes.has(result)
+
+  sorted = pushes.sorted()
+  middle = (sorted.size - 1) / 2
+  spec found = sorted[middle]
+  prove sorted[middle..].count(push => push < found) == 0
+  prove sorted[..middle + 1].count(push => push <= found) == middle + 1
+  prove is_median(found, sorted)
+  sorted[middle]
 }
 
 // Someone who can't hold a diagonal still passes through it, so it needs a table too.
-fn estimate_reach(
-  direction: Direction,
-  measured: Map<Direction, DirectionReach>,
-) -> DirectionReach {
+fn estimate_reach(direction: Direction, measured: [DirectionReach?]) -> DirectionReach {
   sum = nearest_reach(direction, -1, measured) + nearest_reach(direction, 1, measured)
   DirectionReach { direction, reach: sum / 2, sample_count: 0 }
 }
 
-fn nearest_reach(from: Direction, way: Int, measured: Map<Direction, DirectionReach>) -> Reach {
+fn nearest_reach(from: Direction, way: Int, measured: [DirectionReach?]) -> Reach {
   for eighths in 1..8 {
-    if measured.get(from.turned(way * eighths)) is some(found) { return found.reach }
+    if measured[Int(from.turned(way * eighths))] is some(found) { return found.reach }
   }
 
   panic("some other direction was measured")
