@@ -42,6 +42,38 @@ spec fn are_measured(reaches: [DirectionReach], reaching: [Position], zone: Zone
   }
 }
 
+// The first reach that's known, at least this many eighths of a turn from a direction. `way` is 1
+// for clockwise, and -1 for counterclockwise.
+spec fn first_known(known: [Reach?], from: Int, way: Int, eighths: Int) -> Reach? {
+  decreases 8 - eighths
+
+  if eighths >= 8 or known.size != 8 { return none }
+  known[(from + way * eighths).floor_mod(8)] else first_known(known, from, way, eighths + 1)
+}
+
+spec fn is_mean_of_nearest(reach: Int, known: [Reach?], at: Int) -> Bool {
+  first_known(known, at, -1, 1) is some(one)
+    and first_known(known, at, 1, 1) is some(other)
+    and reach == (one + other) / 2
+}
+
+spec fn known_reaches(reaches: [DirectionReach]) -> [Reach?] {
+  reaches.map(each => if each.sample_count == 0 { none } else { some(each.reach) })
+}
+
+// Whether each direction with no samples has the mean of the nearest measured one on each side.
+spec fn are_estimated(reaches: [DirectionReach]) -> Bool {
+  every at, each in reaches {
+    if each.sample_count == 0 { is_mean_of_nearest(each.reach, known_reaches(reaches), at) }
+  }
+}
+
+// Whether no sample is off the center, or half or more of some direction's are inside the zone.
+spec fn are_unusable(reaching: [Position], zone: Zone) -> Bool {
+  (every direction: Direction { pushes_toward(direction, reaching, zone).size == 0 })
+    or any direction: Direction { is_median(0, pushes_toward(direction, reaching, zone)) }
+}
+
 pub fn fit(samples: Samples, choices: Choices) -> Fit {
   // The user's choices reach the profile unchanged.
   claim if succeeds {
@@ -57,10 +89,28 @@ pub fn fit(samples: Samples, choices: Choices) -> Fit {
     every sample in samples.resting { result.profile.zone.holds(sample) }
   }
 
-  // A direction's reach comes from that direction's samples.
+  // A direction's reach comes from its own samples, or if it has none, from its neighbors'.
   claim if succeeds {
     are_measured(result.reaches, samples.reaching, result.profile.zone)
   }
+
+  claim if succeeds { are_estimated(result.reaches) }
+
+  // The warning about drift counts every resting sample that the zone leaves out.
+  claim if succeeds {
+    result.restless_samples
+      == samples.resting.count(sample => not result.profile.zone.holds(sample))
+  }
+
+  // Usable samples are never refused.
+  claim if (choices.zone else Zone.around(samples.resting)) is some(zone) {
+    fails == (samples.resting.size == 0 or are_unusable(samples.reaching, zone))
+      and if succeeds { result.profile.zone == zone }
+  } else {
+    fails
+  }
+
+  claim never panics
 
   if samples.resting.is_empty() { fail Problem.no_resting_samples }
   zone = choices.zone else Zone.around(samples.resting) else fail Problem.rests_at_rim
@@ -76,11 +126,18 @@ pub fn fit(samples: Samples, choices: Choices) -> Fit {
 }
 
 fn measure_reaches(reaching: [Position], zone: Zone) -> List<DirectionReach> {
+  claim fails == are_unusable(reaching, zone)
   claim if succeeds { are_measured(result, reaching, zone) }
+  claim if succeeds { are_estimated(result) }
 
   measured = Direction.all.map(direction => measure_reach(direction, reaching, zone))
   if measured.all(found => found is none) { fail Problem.no_reaching_samples }
-  Direction.all.map(direction => measured[Int(direction)] else estimate_reach(direction, measured))
+
+  known = measured.map(found => found?.reach)
+  reaches =
+    Direction.all.map(direction => measured[Int(direction)] else estimate_reach(direction, known))
+  prove known_reaches(reaches) == known
+  reaches
 }
 
 // Returns none if the direction has no samples.
@@ -117,14 +174,24 @@ fn median(pushes: [Int]) -> Int {
 }
 
 // Someone who can't hold a diagonal still passes through it, so it needs a table too.
-fn estimate_reach(direction: Direction, measured: [DirectionReach?]) -> DirectionReach {
-  sum = nearest_reach(direction, -1, measured) + nearest_reach(direction, 1, measured)
+fn estimate_reach(direction: Direction, known: [Reach?]) -> DirectionReach {
+  require known.size == 8, known[Int(direction)] is none, known.any(reach => reach is not none)
+  claim result.direction == direction and result.sample_count == 0
+  claim is_mean_of_nearest(result.reach, known, Int(direction))
+
+  sum = nearest_reach(direction, -1, known) + nearest_reach(direction, 1, known)
   DirectionReach { direction, reach: sum / 2, sample_count: 0 }
 }
 
-fn nearest_reach(from: Direction, way: Int, measured: [DirectionReach?]) -> Reach {
+fn nearest_reach(from: Direction, way: Int, known: [Reach?]) -> Reach {
+  require known.size == 8, known[Int(from)] is none, known.any(reach => reach is not none)
+  require way is -1 | 1
+  claim first_known(known, Int(from), way, 1) == result
+
   for eighths in 1..8 {
-    if measured[Int(from.turned(way * eighths))] is some(found) { return found.reach }
+    invariant first_known(known, Int(from), way, 1) == first_known(known, Int(from), way, eighths)
+
+    if known[Int(from.turned(way * eighths))] is some(reach) { return reach }
   }
 
   panic("some other direction was measured")

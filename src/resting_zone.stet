@@ -68,10 +68,24 @@ pub fn Zone.push(self, position: Position) -> Push {
 // Room for a hand that shakes a little more than it did in the samples.
 const margin = 1
 
+spec fn is_one_beyond(extent: Int, distances: [Int]) -> Bool {
+  extent >= 1
+    and (every distance in distances { distance < extent })
+    and (extent == 1 or distances.has(extent - 1))
+}
+
 // The smallest zone that holds every sample with a margin, or none if that would meet the rim.
 pub fn Zone.around(samples: [Position]) -> Zone? {
   claim if result is some(zone) {
     every sample in samples { zone.holds(sample) }
+  }
+
+  // Each side is just one step beyond the farthest sample, or beyond the center.
+  claim if result is some(zone) {
+    is_one_beyond(zone.left, samples.map(sample => -sample.x))
+      and is_one_beyond(zone.right, samples.map(sample => Int(sample.x)))
+      and is_one_beyond(zone.up, samples.map(sample => -sample.y))
+      and is_one_beyond(zone.down, samples.map(sample => Int(sample.y)))
   }
 
   claim (result is not none)
