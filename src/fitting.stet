@@ -74,6 +74,21 @@ spec fn are_unusable(reaching: [Position], zone: Zone) -> Bool {
     or any direction: Direction { is_median(0, pushes_toward(direction, reaching, zone)) }
 }
 
+// Whether a table rises from nothing in the zone to the top speed at the reach. On the way, it's
+// between a straight line and a square law, except that no push is too slow to move the pointer.
+spec fn rises_to(speeds: Table, reach: Reach, top_speed: TopSpeed) -> Bool {
+  speeds[0] == 0 and every push in 1..speeds.size {
+    speeds[push - 1] <= speeds[push] and is_on_the_way(speeds[push], push, reach, top_speed)
+  }
+}
+
+spec fn is_on_the_way(speed: Int, push: Int, reach: Int, top_speed: Int) -> Bool {
+  if push >= reach { return speed == top_speed }
+  speed >= 2
+    and (speed == 2 or speed * reach <= top_speed * push)
+    and (speed + 1) * reach * reach > top_speed * push * push
+}
+
 pub fn fit(samples: Samples, choices: Choices) -> Fit {
   // The user's choices reach the profile unchanged.
   claim if succeeds {
@@ -95,6 +110,15 @@ pub fn fit(samples: Samples, choices: Choices) -> Fit {
   }
 
   claim if succeeds { are_estimated(result.reaches) }
+
+  // Each unlocked direction's table gets to the top speed at that direction's reach.
+  claim if succeeds {
+    every measured in result.reaches {
+      if result.profile.listed_curve(measured.direction) is :fitted(speeds) {
+        rises_to(speeds, measured.reach, choices.top_speed)
+      }
+    }
+  }
 
   // The warning about drift counts every resting sample that the zone leaves out.
   claim if succeeds {
@@ -202,6 +226,8 @@ fn curve_for(direction: Direction, reach: Reach, choices: Choices) -> Curve {
 }
 
 fn table_for(reach: Reach, top_speed: TopSpeed) -> Table {
+  claim rises_to(result, reach, top_speed)
+
   List.filled_by(resting_zone.max_push + 1, push => speed_at(push, reach, top_speed))
 }
 
@@ -211,6 +237,7 @@ fn speed_at(push: resting_zone.Push, reach: Reach, top_speed: TopSpeed) -> Speed
   claim result <= top_speed
   claim (result == 0) == (push == 0)
   claim if push >= reach { result == top_speed }
+  claim if push > 0 { is_on_the_way(result, push, reach, top_speed) }
 
   if push == 0 { return 0 }
   if push >= reach { return top_speed }
