@@ -29,7 +29,8 @@
 - Every resting sample counts toward the default zone, spasms included. If that zone would meet the
   rim, the fit is refused. A chosen zone that leaves samples out gets a warning.
 - Away from the middle of an unlocked direction, its speed eases toward its neighbor's. So beside a
-  slower neighbor, a full push is below the top speed.
+  slower neighbor, a full push is below the top speed. Beside a locked one, a push that's outside the
+  resting zone but too small to move the old curve may still do nothing.
 - The top speed is from 2 to 32,767, and limits the length of the velocity, not each axis.
 - The approval code is only on the map, and may be typed in either case.
 - `fit` writes proposal.json and map.html, and `approve` writes approved.json. A new fit leaves the

@@ -51,12 +51,29 @@ table direction_by_signs(x: Int, y: Int) -> Direction? {
   _  | _  => none
 }
 
+// 1 if (x, y) is clockwise from the middle of the direction, -1 if it's counterclockwise, or
+// else 0.
+pub spec fn Direction.side_of(self, x: Int, y: Int) -> Int { (@x * y - @y * x).sign() }
+
+// Whether `other` is the next direction on the side where a position is. For a position in the
+// middle of this direction, it's this one.
+pub spec fn Direction.leans_toward(self, other: Direction, position: Position) -> Bool {
+  @x * other.x + @y * other.y > 0 and @side_of(other.x, other.y) == @side_of(position.x, position.y)
+}
+
 // The direction that a position leans toward from the middle of its own, and how far: 0 percent in
 // the middle, and nearly 100 at their border.
 pub data Lean { toward: Direction, percent: Int } where 0 <= percent <= 100
 
 pub fn lean_of(position: Position) -> Lean {
   require position.x != 0 or position.y != 0
+  claim every own: Direction {
+    every other: Direction {
+      if own.holds(position) {
+        (result.toward == other) == own.leans_toward(other, position)
+      }
+    }
+  }
 
   direction = direction_of(position) else panic("only the center has no direction")
   along = direction.x * position.x + direction.y * position.y

@@ -100,3 +100,18 @@ test "the three rules hold at every position, whichever directions are locked" {
     }
   }
 }
+
+// This tries the exception in a_push_moves_the_pointer, with small zones and the slowest tables.
+test "beside a lock, a push stays still only where the old curve did" {
+  old_field = old_module.old_field()
+  steps = each(0..=3)
+  zone = Zone { left: steps, right: steps, up: steps, down: steps }
+  locked: List<Direction> = [:up, :right, :down, :left]
+  fitted = fit_any(positions([(31, 31), (-31, -31)]), Choices { top_speed: 600, locked }, zone)
+  response = Response(fitted.profile, old_field)
+  if steps == 1 { expect response.at(Position { x: 2, y: 1 }) == grid.still }
+  for position in grid.all_positions() {
+    if zone.contains(position) { continue }
+    if response.at(position) == grid.still { expect old_field.at(position) == grid.still }
+  }
+}

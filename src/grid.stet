@@ -21,7 +21,12 @@ pub const still = Velocity { x: 0, y: 0 }
 pub fn Velocity.speed_squared(self) -> Int { Int(@x) * @x + Int(@y) * @y }
 
 // The speed, rounded up to a whole pixel a second.
-pub fn Velocity.speed(self) -> Int { root_rounded_up(@speed_squared()) }
+pub fn Velocity.speed(self) -> Int {
+  claim 0 <= result and @x * @x + @y * @y <= result * result
+  claim result == 0 or (result - 1) * (result - 1) < @x * @x + @y * @y
+
+  root_rounded_up(@speed_squared())
+}
 
 pub fn root_rounded_up(square: Int) -> Int {
   require 0 <= square

@@ -16,6 +16,45 @@ spec fn is_within(velocity: Velocity, speed: Int) -> Bool {
   velocity.x * velocity.x + velocity.y * velocity.y <= speed * speed
 }
 
+// Whether a velocity points the way that the stick does, at this speed, with each axis rounded
+// toward zero.
+pub spec fn goes_at(velocity: Velocity, position: Position, speed: Int) -> Bool {
+  velocity.x * position.x >= 0
+    and velocity.y * position.y >= 0
+    and is_share(Int(velocity.x).abs(), speed, position.x, position.y)
+    and is_share(Int(velocity.y).abs(), speed, position.y, position.x)
+}
+
+// Whether `share` is speed * along / length, rounded down. Both sides are squared.
+spec fn is_share(share: Int, speed: Int, along: Int, across: Int) -> Bool {
+  length_squared = along * along + across * across
+  share * share * length_squared
+    <= speed * speed * along * along
+    < (share + 1) * (share + 1) * length_squared
+}
+
+// The speed that a direction asks for at a position: its table's, or if it's locked, the old one.
+pub spec fn Response.speed_asked(self, direction: Direction, position: Position) -> Int {
+  match @profile.listed_curve(direction) {
+    :fitted(speeds) => speeds[@profile.zone.push(position)]
+    :locked => min(@old_field.listed(position).speed(), @profile.top_speed)
+  }
+}
+
+// Whether a speed is between those that a position's direction and its neighbor ask for. In the
+// middle of a direction, those are the same.
+pub spec fn Response.is_eased(self, speed: Int, position: Position) -> Bool {
+  every own: Direction {
+    every other: Direction {
+      if own.holds(position) and own.leans_toward(other, position) {
+        one = @speed_asked(own, position)
+        another = @speed_asked(other, position)
+        min(one, another) <= speed <= max(one, another)
+      }
+    }
+  }
+}
+
 // Whether keeping the locked directions as they were would break the top speed.
 spec fn has_conflict(profile: Profile, old_field: Field) -> Bool {
   any position: Position { conflicts_at(profile, old_field, position) }
@@ -60,6 +99,13 @@ pub fn Response.at(self, position: Position) -> Velocity {
   // Outside it, locked directions give exactly the old output.
   claim if is_kept(@profile, position) { result == @old_field.listed(position) }
 
+  // The other directions follow the stick, at the speeds in their tables.
+  claim if not @profile.zone.holds(position) and not is_kept(@profile, position) {
+    any speed: Speed {
+      goes_at(result, position, speed) and @is_eased(speed, position)
+    }
+  }
+
   // No position exceeds the top speed.
   claim is_within(result, @profile.top_speed)
 
@@ -87,6 +133,11 @@ pub fn Response.at(self, position: Position) -> Velocity {
 fn Response.blended_speed(self, speeds: Table, position: Position) -> Speed {
   require position.x != 0 or position.y != 0
   claim if speeds.all(speed => speed <= @profile.top_speed) { result <= @profile.top_speed }
+  claim every own: Direction {
+    if own.holds(position) and @profile.listed_curve(own) == :fitted(speeds) {
+      @is_eased(result, position)
+    }
+  }
 
   push = @profile.zone.push(position)
   lean = compass.lean_of(position)
@@ -111,6 +162,7 @@ fn velocity_toward(position: Position, speed: Speed) -> Velocity {
   require position.x != 0 or position.y != 0
   claim is_within(result, speed)
   claim result.x * position.x >= 0 and result.y * position.y >= 0
+  claim goes_at(result, position, speed)
 
   x = share_of(speed, position.x, position.y)
   y = share_of(speed, position.y, position.x)
@@ -123,6 +175,7 @@ fn velocity_toward(position: Position, speed: Speed) -> Velocity {
 fn share_of(speed: Speed, along: grid.Coordinate, across: grid.Coordinate) -> Speed {
   require along != 0 or across != 0
   claim result * result * (along * along + across * across) <= speed * speed * along * along
+  claim is_share(result, speed, along, across)
 
   (speed * speed * along * along / (along * along + across * across)).isqrt()
 }

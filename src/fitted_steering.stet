@@ -1,0 +1,65 @@
+// What the user gets from a fit, all the way from their samples to the pointer. These claims join
+// those in fitting.stet to those in response.stet, and nothing here runs.
+import ./compass { Direction }
+import ./fitting { Choices, Fit, Samples }
+import ./grid { Position }
+import ./profile { Speed }
+import ./response { Response }
+
+// Pushing along the middle of an unlocked direction as far as its reach gives the top speed.
+pub proof fn reach_gives_top_speed(
+  samples: Samples,
+  choices: Choices,
+  fit: Fit,
+  fitted: Response,
+  position: Position,
+) {
+  require fitting.fit(samples, choices) returns made and made == fit
+  require fitted.profile == fit.profile
+
+  claim every measured in fit.reaches {
+    if not choices.locked.has(measured.direction)
+        and measured.direction.holds(position)
+        and measured.direction.side_of(position.x, position.y) == 0
+        and fit.profile.zone.push(position) >= measured.reach {
+      response.goes_at(fitted.at(position), position, choices.top_speed)
+    }
+  }
+}
+
+// Outside the resting zone, a push in an unlocked direction moves the pointer. The one exception is
+// beside a locked direction, where it eases toward an old speed that was a pixel a second or less.
+pub proof fn a_push_moves_the_pointer(
+  samples: Samples,
+  choices: Choices,
+  fit: Fit,
+  fitted: Response,
+  position: Position,
+  own: Direction,
+  neighbor: Direction,
+) {
+  require fitting.fit(samples, choices) returns made and made == fit
+  require fitted.profile == fit.profile
+  require own.holds(position), own.leans_toward(neighbor, position)
+  require not fit.profile.zone.holds(position), not choices.locked.has(own)
+
+  claim fitted.at(position) != grid.still
+    or (choices.locked.has(neighbor) and fitted.old_field.listed(position).speed() <= 1)
+
+  prove fitted.speed_asked(own, position) >= 2 by { prove fit.reaches[Int(own)].direction == own }
+  prove choices.locked.has(neighbor) or fitted.speed_asked(neighbor, position) >= 2 by {
+    prove fit.reaches[Int(neighbor)].direction == neighbor
+  }
+
+  prove every speed: Speed {
+    if speed >= 2 { not response.goes_at(grid.still, position, speed) }
+  } by {
+    survives_rounding(position, speed)
+  }
+}
+
+// Rounding each axis toward zero doesn't lose a speed of 2 or more, even on a diagonal.
+proof fn survives_rounding(position: Position, speed: Speed) {
+  require speed >= 2
+  claim not response.goes_at(grid.still, position, speed)
+}
