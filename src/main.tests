@@ -166,6 +166,11 @@ test "a fit steers only once it's approved" with scenarios {
   })
 }
 
+// If this changes, everyone's approved fit stops steering when they upgrade.
+test "a fit's code stays the same from one version to the next" with scenarios {
+  with_tool(() => { expect code_from(fit_sam) == "17c1fc4a" })
+}
+
 test "a new fit leaves the approved one in use, and needs its own code" with scenarios {
   with_tool(() => {
     first = code_from(fit_sam)

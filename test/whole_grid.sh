@@ -16,7 +16,8 @@ awk 'BEGIN {
 awk 'BEGIN { for (y = 0; y < 256; y++) for (x = 0; x < 256; x++) print x "," y }' > readings
 
 "$PROGRAM" fit kim --top-speed 640 --lock right --lock up-left --resting-zone 3 5 4 2 > summary
-"$PROGRAM" approve kim "$(sed -n 's/.*id="code">\([0-9a-f]*\)<.*/\1/p' kim/map.html)"
+code=$(sed -n 's/.*id="code">\([0-9a-f]*\)<.*/\1/p' kim/map.html)
+"$PROGRAM" approve kim "$code"
 "$PROGRAM" steer kim < readings > new
 "$PROGRAM" old-curve < readings > old
 
@@ -35,3 +36,9 @@ paste -d , readings old new | awk -F , '
     } else if (is_still) wrong("a push does nothing")
   }
   END { exit failed || NR != 65536 }'
+
+# The code that was approved is the hash of what the pointer really did, before and after. Each
+# position has one reading whose axes are both multiples of 4, from 4 up.
+paste -d , readings old new \
+  | awk -F , '$1 > 0 && $2 > 0 && $1 % 4 == 0 && $2 % 4 == 0 { print $3, $4, $5, $6 }' > listing
+test "$(sha256sum < listing | cut -c 1-8)" = "$code"
