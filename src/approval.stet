@@ -93,8 +93,12 @@ proof fn one_more_line(listing: [u8], line: [u8]) {
 
 // The only way to get one is to give the response's code.
 pub type Approved { pub readonly response: Response, pub readonly code: Text }
+  claim @code == code_of(@response)
 
 pub fn Approved.by_code(take response: Response, typed: Str) -> Approved? {
+  claim (result is not none) == code_of(old response).equals_no_case_ascii(typed)
+  claim if result is some(approved) { approved.response == old response }
+
   code = code_of(response)
   if code.equals_no_case_ascii(typed) { Approved { response, code } } else { none }
 }

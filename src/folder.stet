@@ -4,7 +4,7 @@ import csv
 import io
 import json { Json }
 import markup
-import ./approval { Approved }
+import ./approval { Approved, code_of }
 import ./fitting { Samples }
 import ./grid { Position, Reading }
 import ./old_module { OldModule }
@@ -12,6 +12,8 @@ import ./profile { Profile }
 import ./response { LockTooFast, Response }
 
 pub data Damaged { file: Text, reason: Text }
+
+fn file_in(folder: Path, file: Str) -> Path { "{folder}/{file}" }
 
 pub fn read_samples(folder: Path) -> Samples {
   Samples {
@@ -22,16 +24,23 @@ pub fn read_samples(folder: Path) -> Samples {
 
 // Samples are raw readings, and get the same centering as the ones that steer.
 fn read_positions(folder: Path, file: Str) -> List<Position> {
-  text = io.read_text("{folder}/{file}")
+  text = io.read_text(file_in(folder, file))
   readings = csv.decode<Reading>(text, ',') catch e { fail Damaged { file, reason: "{e}" } }
   readings.map(reading => OldModule.center(reading))
 }
 
 // A crash between the two saves leaves the earlier map, whose code won't approve a different fit.
 pub fn save_proposal(folder: Path, proposal: Profile, page: Html) {
+  // A fit can't approve itself, or disturb the approved one.
+  claim before io.save(path, _, _) {
+    path == file_in(folder, "proposal.json") or path == file_in(folder, "map.html")
+  }
+
+  claim never uses files except [io.lock, io.save]
+
   _lock = io.lock("{folder}/")
-  io.save("{folder}/proposal.json", json.encode(proposal))
-  io.save("{folder}/map.html", page.text())
+  io.save(file_in(folder, "proposal.json"), json.encode(proposal))
+  io.save(file_in(folder, "map.html"), page.text())
 }
 
 pub type Unapproved = no_proposal | wrong_code | no_approval | changed_since
@@ -40,18 +49,48 @@ data SavedApproval { code: Text, profile: Profile }
 SavedApproval is Json { is_saved = true }
 
 pub fn approve(folder: Path, code: Str) {
+  // All that's saved is the proposal, and only if the code that was typed is its own.
+  claim before io.save(path, bytes, _) {
+    path == file_in(folder, "approved.json")
+      and any check_code(proposal, typed) returned some(approved) {
+        typed == code
+          and json.spells(bytes, SavedApproval { code: approved.code, profile: proposal })
+          and any read_saved<Profile>(from, file) returned some(saved) {
+            from == folder and file == "proposal.json" and saved == proposal
+          }
+      }
+  }
+
+  claim if succeeds { io.save returned _ }
+  claim never uses files except [files.read, io.save]
+
   proposal = read_saved<Profile>(folder, "proposal.json") else fail Unapproved.no_proposal
   approved = check_code(proposal, code) else fail Unapproved.wrong_code
   saved = SavedApproval { code: approved.code, profile: approved.response.profile }
-  io.save("{folder}/approved.json", json.encode(saved))
+  io.save(file_in(folder, "approved.json"), json.encode(saved))
 }
 
 pub fn read_approved(folder: Path) -> Approved {
+  // It's the saved fit, and with today's old curve it still has the code that was approved.
+  claim if succeeds {
+    any read_saved<SavedApproval>(from, file) returned some(saved) {
+      from == folder
+        and file == "approved.json"
+        and result.response.profile == saved.profile
+        and code_of(result.response).equals_no_case_ascii(saved.code)
+    }
+  }
+
   saved = read_saved<SavedApproval>(folder, "approved.json") else fail Unapproved.no_approval
   check_code(saved.profile, saved.code) else fail Unapproved.changed_since
 }
 
 fn check_code(take profile: Profile, code: Str) -> Approved? {
+  claim if result is some(approved) {
+    approved.response.profile == old profile
+      and code_of(approved.response).equals_no_case_ascii(code)
+  }
+
   // A fit with such a lock never had a map, so no code is right for it.
   response = Response(profile, old_module.old_field()) catch LockTooFast(_) { return none }
   Approved.by_code(response, code)
@@ -59,6 +98,14 @@ fn check_code(take profile: Profile, code: Str) -> Approved? {
 
 // Returns none if the file is missing.
 fn read_saved<T: Json + Owned>(folder: Path, file: Str) -> T? {
-  bytes = io.read("{folder}/{file}") catch io.Error { reason: :missing, .. } { return none }
+  claim if succeeds and result is some(saved) {
+    any io.read(path, _) returned bytes {
+      path == file_in(folder, file) and any json.decode_saved<T>(source) returned decoded {
+        source == bytes and identical(decoded, saved)
+      }
+    }
+  }
+
+  bytes = io.read(file_in(folder, file)) catch io.Error { reason: :missing, .. } { return none }
   json.decode_saved<T>(bytes) catch e { fail Damaged { file, reason: "{e}" } }
 }

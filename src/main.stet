@@ -7,7 +7,7 @@ import ./compass { Direction }
 import ./fitting { Choices, Problem }
 import ./folder
 import ./map_page
-import ./old_module { OldModule }
+import ./old_module
 import ./profile { TopSpeed }
 import ./response { LockTooFast, Response }
 import ./resting_zone { Extent, Zone }
@@ -54,21 +54,38 @@ fn propose(path: Path, choices: Choices) {
   cells = comparison.compare(response)
   overview = Summary(fit, response, cells)
   folder.save_proposal(path, response.profile, map_page.render(fit, response, cells, overview))
-  io.write_stdout("{overview.text()}\nOpen map.html to see the changes, and the code to approve.\n")
+  tell("{overview.text()}\nOpen map.html to see the changes, and the code to approve.")
 }
 
+fn tell(message: Str) { io.write_stdout("{message}\n") }
+
 fn run(command: Command) -> u8 {
+  // Only `approve` saves an approval, and it goes by the code that the user typed.
+  claim before folder.approve(path, typed) {
+    command is :approve(named, code) and path == named.path() and typed == code
+  }
+
+  claim never uses files except [files.read, folder.approve, folder.save_proposal]
+
+  // `steer` prints nothing but the velocities of the fit that's approved in the user's folder.
+  claim before steering.with_fit(approved) {
+    command is :steer(named) and any folder.read_approved(path) returned saved {
+      path == named.path() and saved == approved
+    }
+  }
+
+  claim before steering.with_old_curve() { command is :old_curve }
+  claim before tell(_) { command is :fit(_, _) | :approve(_, _) }
+  claim never uses Stdout except [steering.with_fit, steering.with_old_curve, tell]
+
   match command {
     :fit(named, options) => propose(named.path(), options.choices())
     :approve(named, code) => {
       folder.approve(named.path(), code)
-      io.write_stdout("Approved.\n")
+      tell("Approved.")
     }
-    :steer(named) => {
-      approved = folder.read_approved(named.path())
-      if not steering.steer(position => approved.response.at(position)) { return 1 }
-    }
-    :old_curve => if not steering.steer(position => OldModule.curve(position)) { return 1 }
+    :steer(named) => if not steering.with_fit(folder.read_approved(named.path())) { return 1 }
+    :old_curve => if not steering.with_old_curve() { return 1 }
   }
 
   0
@@ -102,6 +119,14 @@ fn report(exit_code: u8, message: Str) -> u8 {
 }
 
 fn main() -> u8 {
+  // So the claims on `run` cover the whole program.
+  claim before run(command) {
+    any cli.read<Command>(_, _, _, _, _) returned typed { typed == command }
+  }
+
+  claim never uses files except [run]
+  claim never uses Stdout except [run, cli.read, cli.report]
+
   command = cli.read<Command>("joyfit") catch e { return cli.report(e) }
   run(command) catch e {
     match e {

@@ -2,6 +2,7 @@
 import server/scenarios {
   CommandResult, check_all_or_nothing, check_concurrent, read_file, run_command, write_file,
 }
+import ./old_module { OldModule }
 
 const resting: [u8] = embed "../example/resting.csv"
 const reaching: [u8] = embed "../example/reaching.csv"
@@ -199,6 +200,27 @@ test "an approved fit that has been edited doesn't steer" with scenarios {
       write_file("sam/approved.json", damaged)
       outcome = steer_sam()
       expect outcome.exit_code == 2 and outcome.stdout == ""
+    }
+  })
+}
+
+test "a proposal that was edited after its map was drawn can't be approved" with scenarios {
+  with_tool(() => {
+    code = code_from(fit_sam)
+    write_file("sam/proposal.json", file_text("sam/proposal.json").replace(`"up":1`, `"up":2`))
+    expect run_command("approve sam {code}")
+      == refusal(1, "that isn't the latest fit's code; look at map.html, or run fit again")
+    expect read_file("sam/approved.json") is none
+  })
+}
+
+test "a garbled line stops an approved fit's pointer too, and steering goes on" with scenarios {
+  with_tool(() => {
+    approve_fit(fit_sam)
+    expect run_command("steer sam", input: "128,0\n128\n128,255\n") == CommandResult {
+      exit_code: 1,
+      stdout: "0,-600\n0,0\n0,600\n",
+      stderr: "joyfit: line 2: expected X,Y, each from 0 to 255\n",
     }
   })
 }

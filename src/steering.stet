@@ -1,5 +1,6 @@
 // Turns a stream of readings into a stream of pointer velocities, a line for a line.
 import io
+import ./approval { Approved }
 import ./grid { Position, Reading, Velocity }
 import ./old_module { OldModule }
 
@@ -12,9 +13,29 @@ fn parse_reading(line: [u8]) -> Reading? {
 expect parse_reading("0, 255") == Reading { x: 0, y: 255 }
 expect parse_reading(each("", "1", "1,", "1,2,3", "256,0", "0,-1", "1.5,2")) is none
 
+pub fn with_fit(approved: Approved) -> Bool {
+  // Each velocity is the approved fit's for the latest reading, or stops the pointer if that was
+  // garbled. Nothing else is printed.
+  claim before move_pointer(velocity) {
+    if last parse_reading(_) returned some(reading) {
+      last OldModule.center(centered) returned position
+        and centered == reading
+        and velocity == approved.response.at(position)
+    } else {
+      velocity == grid.still
+    }
+  }
+
+  claim never uses Stdout except [move_pointer]
+
+  steer(position => approved.response.at(position))
+}
+
+pub fn with_old_curve() -> Bool { steer(position => OldModule.curve(position)) }
+
 // Answers each line of standard input as it arrives, and returns whether all were readings. A
 // garbled line stops the pointer but not the stream, since it may be its user's only pointer.
-pub fn steer(respond: fn(Position) -> Velocity) -> Bool {
+fn steer(respond: fn(Position) -> Velocity) -> Bool {
   var line_number = 0, all_were_readings = true
   io.each_stdin_line(line => {
     line_number += 1
@@ -26,8 +47,14 @@ pub fn steer(respond: fn(Position) -> Velocity) -> Bool {
       grid.still
     }
 
-    io.write_stdout("{velocity.x},{velocity.y}\n")
+    move_pointer(velocity)
   })
 
   all_were_readings
+}
+
+fn move_pointer(velocity: Velocity) {
+  claim if succeeds { io.printed() == "{velocity.x},{velocity.y}\n".bytes }
+
+  io.write_stdout("{velocity.x},{velocity.y}\n")
 }
