@@ -2,6 +2,7 @@
 import ./compass { Direction }
 import ./grid { Position, Velocity }
 import ./response { Response }
+import ./resting_zone { Zone }
 
 pub table Change | label: Str {
   same           | "exactly as before"
@@ -43,10 +44,32 @@ pub fn compare(response: Response) -> List<Cell> {
   })
 }
 
+// Whether a position is in the middle of a direction, and is the first there that's as far as the
+// reach. If none is, it's the one on the rim.
+pub spec fn is_at_reach(position: Position, zone: Zone, direction: Direction, reach: Int) -> Bool {
+  steps = max(position.x.abs(), position.y.abs())
+  direction.holds(position)
+    and direction.side_of(position.x, position.y) == 0
+    and (zone.push(position) >= reach or steps == grid.rim)
+    and every fewer in 1..steps {
+      zone.push(Position { x: direction.x * fewer, y: direction.y * fewer }) < reach
+    }
+}
+
 // The cell where a push along the middle of a direction first gets to the user's reach.
 pub fn at_reach(cells: [Cell], response: Response, direction: Direction, reach: Int) -> Cell {
+  claim if cells == compare(response) {
+    is_at_reach(result.position, response.profile.zone, direction, reach)
+      and result == cells[result.position.index()]
+  }
+
   var position = Position { x: 0, y: 0 }
   for steps in 1..=grid.rim {
+    invariant every fewer in 1..steps {
+      response.profile.zone.push(Position { x: direction.x * fewer, y: direction.y * fewer })
+        < reach
+    }
+
     position = Position { x: direction.x * steps, y: direction.y * steps }
     if response.profile.zone.push(position) >= reach { break }
   }

@@ -49,6 +49,20 @@ fn FitOptions.choices(self) -> Choices {
 }
 
 fn propose(path: Path, choices: Choices) {
+  // The proposal is the fit to this folder's samples and these choices, and the map is of that fit.
+  claim before fitting.fit(samples, chosen) {
+    chosen == choices
+      and any folder.read_samples(from) returned found { from == path and found == samples }
+  }
+
+  claim before folder.save_proposal(to, proposal, page) {
+    to == path and any map_page.render(fit, _, _, _) returned drawn {
+      drawn.text() == page.text()
+        and proposal == fit.profile
+        and any fitting.fit(_, _) returned made { made == fit }
+    }
+  }
+
   fit = fitting.fit(folder.read_samples(path), choices)
   response = Response(fit.profile, old_module.old_field())
   cells = comparison.compare(response)

@@ -5,12 +5,18 @@ import ./comparison { Cell, Change }
 import ./compass { Direction }
 import ./fitting { Fit }
 import ./grid { Position, Velocity }
+import ./profile { Profile }
 import ./response { Response }
+import ./resting_zone { Zone }
 import ./summary { Summary }
 
 const style: Html = embed "style.html"
 
 pub fn render(fit: Fit, response: Response, cells: [Cell], overview: Summary) -> Html {
+  // The squares, the marks and the code all belong to one fit.
+  proved require response.profile == fit.profile and cells == comparison.compare(response)
+  claim before approval.code_of(coded) { coded == response }
+
   fastest = cells.map(cell => max(cell.before.speed(), cell.after.speed())).max()
     else panic("the grid has positions")
 
@@ -103,10 +109,43 @@ fn speed_square(position: Position, velocity: Velocity, fastest: Int) -> Html {
 // A step of the stick is this many units in a picture.
 const unit = 10
 
+// In a picture's units. As on the grid, y grows downward.
+data Point { x: Int, y: Int }
+data Rectangle { x: Int, y: Int, width: Int, height: Int }
+
+spec fn Rectangle.covers(self, other: Rectangle) -> Bool {
+  @x <= other.x
+    and other.x + other.width <= @x + @width
+    and @y <= other.y
+    and other.y + other.height <= @y + @height
+}
+
+spec fn Rectangle.overlaps(self, other: Rectangle) -> Bool {
+  @x < other.x + other.width
+    and other.x < @x + @width
+    and @y < other.y + other.height
+    and other.y < @y + @height
+}
+
+spec fn Rectangle.is_centered_on(self, x: Int, y: Int) -> Bool {
+  2 * @x + @width == 2 * x and 2 * @y + @height == 2 * y
+}
+
+fn square_of(position: Position) -> Rectangle {
+  claim result.is_centered_on(position.x * unit, position.y * unit)
+  claim result.width == unit and result.height == unit
+
+  Rectangle {
+    x: position.x * unit - unit / 2,
+    y: position.y * unit - unit / 2,
+    width: unit,
+    height: unit,
+  }
+}
+
 fn square(position: Position, fill: Str, tip: Str) -> Html {
-  x = position.x * unit - unit / 2
-  y = position.y * unit - unit / 2
-  "<rect x='{x}' y='{y}' width='{unit}' height='{unit}' fill='{fill}'><title>{tip}</title></rect>\n"
+  Rectangle { x, y, width, height } = square_of(position)
+  "<rect x='{x}' y='{y}' width='{width}' height='{height}' fill='{fill}'><title>{tip}</title></rect>\n"
 }
 
 fn legend_item(change: Change, count: Int) -> Html {
@@ -125,22 +164,56 @@ fn picture(caption: Str, squares: [Html], marks: Html) -> Html {
     """
 }
 
+fn box_around(zone: Zone) -> Rectangle {
+  // It covers the square of every position in the zone, and no part of any other.
+  claim every position: Position {
+    if zone.holds(position) {
+      result.covers(square_of(position))
+    } else {
+      not result.overlaps(square_of(position))
+    }
+  }
+
+  Rectangle {
+    x: -zone.left * unit - unit / 2,
+    y: -zone.up * unit - unit / 2,
+    width: (zone.left + zone.right + 1) * unit,
+    height: (zone.up + zone.down + 1) * unit,
+  }
+}
+
+fn reach_corners(fit: Fit, response: Response, cells: [Cell]) -> List<Point> {
+  proved require response.profile == fit.profile and cells == comparison.compare(response)
+
+  // Each direction's corner is in the middle of the square where a push first gets to its reach.
+  claim result.size == fit.reaches.size
+  claim every at, measured in fit.reaches {
+    any position: Position {
+      comparison.is_at_reach(position, fit.profile.zone, measured.direction, measured.reach)
+        and square_of(position).is_centered_on(result[at].x, result[at].y)
+    }
+  }
+
+  fit.reaches.map(measured => {
+    at = comparison.at_reach(cells, response, measured.direction, measured.reach).position
+    Point { x: at.x * unit, y: at.y * unit }
+  })
+}
+
 // What's drawn over each picture: the resting zone, the reach, and the directions.
 fn marks_for(fit: Fit, response: Response, cells: [Cell]) -> Html {
-  zone = fit.profile.zone
-  reach = fit.reaches.map(measured => {
-    at = comparison.at_reach(cells, response, measured.direction, measured.reach).position
-    "{at.x * unit},{at.y * unit}"
-  })
+  proved require response.profile == fit.profile and cells == comparison.compare(response)
 
-  labels = Direction.all.map(direction => label(direction, fit.profile.is_locked(direction)))
+  box = box_around(fit.profile.zone)
+  reach = reach_corners(fit, response, cells).map(corner => "{corner.x},{corner.y}")
+  labels = Direction.all.map(direction => label(direction, fit.profile))
 
   // The borders leave the grid at 315 units out and 315 * tan(22.5 degrees) to the side.
   """
     <g fill="none" stroke="#000" pointer-events="none">
     <path d="M-315,-130 315,130 M-315,130 315,-130 M-130,-315 130,315 M130,-315 -130,315" opacity="0.3"/>
-    <rect x="{-zone.left * unit - unit / 2}" y="{-zone.up * unit - unit / 2}" stroke-width="3"
-    width="{(zone.left + zone.right + 1) * unit}" height="{(zone.up + zone.down + 1) * unit}"/>
+    <rect x="{box.x}" y="{box.y}" stroke-width="3"
+    width="{box.width}" height="{box.height}"/>
     <polygon points="{reach.join(" ")}" stroke-width="3" stroke-dasharray="9 6"/>
     </g>
     <g font-size="22" text-anchor="middle">{labels}</g>
@@ -148,13 +221,12 @@ fn marks_for(fit: Fit, response: Response, cells: [Cell]) -> Html {
 }
 
 // Labels go around the grid, and those at its sides are turned to fit.
-fn label(direction: Direction, is_locked: Bool) -> Html {
-  text = if is_locked { "{direction.label} (locked)" } else { "{direction.label}" }
+fn label(direction: Direction, shown: Profile) -> Html {
   place = if direction.y == 0 {
     "translate({direction.x * 330} 0) rotate({direction.x * 90})"
   } else {
     "translate({direction.x * 230} {direction.y * 338 + 8})"
   }
 
-  "<text transform='{place}'>{text}</text>"
+  "<text transform='{place}'>{summary.name_of(direction, shown)}</text>"
 }

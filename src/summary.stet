@@ -1,7 +1,9 @@
 // Says in words and numbers what a fit changes.
 import unicode
 import ./comparison { Cell, Change }
+import ./compass { Direction }
 import ./fitting { Fit }
+import ./profile { Profile }
 import ./response { Response }
 import ./grid
 
@@ -16,9 +18,8 @@ pub const explanation =
 pub fn Summary.new(fit: Fit, response: Response, cells: [Cell]) -> Summary {
   rows = fit.reaches.map(measured => {
     cell = comparison.at_reach(cells, response, measured.direction, measured.reach)
-    lock = if fit.profile.is_locked(measured.direction) { " (locked)" } else { "" }
     row: List<Text> = [
-      "{measured.direction.label}{lock}",
+      name_of(measured.direction, fit.profile),
       "{measured.reach}",
       if measured.sample_count == 0 { "estimated" } else { "{measured.sample_count}" },
       "{cell.before.speed()}",
@@ -30,6 +31,14 @@ pub fn Summary.new(fit: Fit, response: Response, cells: [Cell]) -> Summary {
 
   counts = Change.all.map(change => (change, cells.count(cell => cell.change() == change)))
   Summary { facts: facts_of(fit), rows, counts: counts.filter(((_, count)) => count > 0) }
+}
+
+// What the summary and the map call a direction.
+pub fn name_of(direction: Direction, shown: Profile) -> Text {
+  claim result.starts_with(direction.label)
+  claim result.ends_with("(locked)") == shown.locks(direction)
+
+  if shown.is_locked(direction) { "{direction.label} (locked)" } else { "{direction.label}" }
 }
 
 fn facts_of(fit: Fit) -> List<Text> {
