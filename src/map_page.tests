@@ -1,3 +1,6 @@
+import ./fitting { Choices, Samples }
+import ./page_reading { Area, Picture, Spot, read_page }
+
 test "the smallest change has a color of its own" {
   before = Velocity { x: 100, y: 0 }
   cell = Cell { position: Position { x: 1, y: -2 }, before, after: Velocity { x: 101, y: 0 } }
@@ -8,3 +11,85 @@ test "the smallest change has a color of its own" {
 
 expect speed_color.tint(0) == "#ffffff"
 expect speed_color.tint(100) == "#0a7d5f"
+
+const still_field = grid.Field { velocities: List.filled(grid.position_count, grid.still) }
+
+// The marks for someone who reaches this many steps along the middle of each direction, as they're
+// read back from the markup.
+fn marks_drawn(zone: Zone, locked: [Direction], steps: [Int]) -> Picture {
+  reaching = Direction.all.map(direction => {
+    Position { x: direction.x * steps[Int(direction)], y: direction.y * steps[Int(direction)] }
+  })
+
+  samples = Samples { resting: [Position { x: 0, y: 0 }], reaching }
+  fit = fitting.fit(samples, Choices { top_speed: 600, locked, zone })
+  response = Response(fit.profile, still_field)
+  marks = marks_for(fit, response, comparison.compare(response))
+  read_page(picture("", [], marks).text()).pictures[0]
+}
+
+fn square_drawn(x: grid.Coordinate, y: grid.Coordinate) -> Area {
+  page = picture("", [square(Position { x, y }, "#ffffff", "")], "")
+  read_page(page.text()).pictures[0].squares[0].area
+}
+
+// The direction of a spot as the user sees it, where the top of the picture is up.
+fn seen_direction(spot: Spot) -> Text {
+  clockwise = ["up", "up-right", "right", "down-right", "down", "down-left", "left", "up-left"]
+  eighths = (bearing(spot) / 45.0).round().to_int() else panic("a bearing is finite")
+  clockwise[eighths.floor_mod(8)]
+}
+
+fn bearing(spot: Spot) -> F64 { F64(spot.x).atan2(F64(-spot.y)).to_degrees() }
+
+const lopsided = Zone { left: 1, right: 6, up: 0, down: 4 }
+const to_the_rim = [31; 8]
+
+test "the box is drawn around the squares of the resting zone" (zone: Zone) {
+  top_left = square_drawn(-zone.left, -zone.up)
+  bottom_right = square_drawn(zone.right, zone.down)
+  expect marks_drawn(zone, [], to_the_rim).boxes
+    == [Area { ..top_left, right: bottom_right.right, bottom: bottom_right.bottom }]
+}
+
+type Steps = Int where 7 <= it <= 31
+
+test "the reach line goes through the squares that the user reached" (steps: [Steps; 8]) {
+  reached = Direction.all.map(direction => {
+    square_drawn(direction.x * steps[Int(direction)], direction.y * steps[Int(direction)]).middle()
+  })
+
+  expect marks_drawn(lopsided, [], steps.map(each => Int(each))).reach == reached
+}
+
+test "a reach that's past the rim is drawn on the rim" {
+  samples = Samples { resting: [Position { x: 0, y: 0 }], reaching: [Position { x: 31, y: 31 }] }
+  fit = fitting.fit(samples, Choices { top_speed: 600 })
+  response = Response(fit.profile, still_field)
+  expect reach_corners(fit, response, comparison.compare(response))[0] == Point { x: 0, y: -310 }
+}
+
+test "each direction is named on its own side, and only the locked say so" (
+  locked: List<Direction>,
+) {
+  drawn = marks_drawn(lopsided, locked, to_the_rim)
+  expect Set.of(drawn.labels.map(each => seen_direction(each.spot))).size == 8
+  for each in drawn.labels {
+    name = seen_direction(each.spot)
+    is_locked = locked.any(direction => direction.label == name)
+    expect each.text == if is_locked { "{name} (locked)" } else { name }
+
+    // It's in the picture, and clear of the squares.
+    expect drawn.view is some(view) and view.has(each.spot)
+    expect max(each.spot.x.abs(), each.spot.y.abs()) > square_drawn(31, 31).right
+  }
+}
+
+test "the borders are drawn halfway between the directions" {
+  ends = marks_drawn(lopsided, [], to_the_rim).borders
+  for line in ends.chunks(2) { expect line[0] == Spot { x: -line[1].x, y: -line[1].y } }
+
+  bearings = ends.map(end => bearing(end)).sorted_by(degrees => degrees)
+  expect bearings.size == 8
+  for at, degrees in bearings { expect (degrees - (45.0 * F64(at) - 157.5)).abs() < 0.2 }
+}
