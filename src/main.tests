@@ -3,6 +3,7 @@ import server/scenarios {
   CommandResult, check_all_or_nothing, check_concurrent, read_file, run_command, write_file,
 }
 import ./old_module { OldModule }
+import ./page_reading { Area, Page, Spot, read_page }
 
 const resting: [u8] = embed "../example/resting.csv"
 const reaching: [u8] = embed "../example/reaching.csv"
@@ -164,6 +165,112 @@ test "a fit steers only once it's approved" with scenarios {
     expect steer_sam() == refusal(1, "no fit has been approved; run fit, and then approve")
     expect run_command("approve sam {code.upper_ascii()}").exit_code == 0
     expect steer_sam() == sam_steers
+  })
+}
+
+fn sam_page() -> Page { read_page(file_text("sam/map.html")) }
+
+test "every picture has the fit's marks, and the page has its numbers" with scenarios {
+  with_tool(() => {
+    expect run_command(fit_sam).exit_code == 0
+    page = sam_page()
+    expect page.pictures.map(picture => picture.caption) == ["What changes", "Before", "Now"]
+    for picture in page.pictures {
+      expect picture.boxes == [Area { left: -25, top: -15, right: 45, bottom: 35 }]
+      expect picture.reach.map(spot => "{spot.x},{spot.y}").join(" ")
+        == "0,-150 150,-150 280,0 180,180 0,220 -110,110 -120,0 -70,-70"
+      expect picture.labels.map(label => label.text).filter(text => text.contains("locked"))
+        == ["right (locked)", "down-right (locked)"]
+    }
+
+    printed = sam_summary.lines()
+    expect page.rows.map(row => row.join(" "))
+      == printed[3..12].map(line => line.words().list().join(" "))
+    expect page.legend.map(((_, words)) => words)
+      == printed[15..20].map(line => line.words().list().join(" "))
+  })
+}
+
+// What a command prints for each position, in rows from the top left.
+fn velocities_from(command: Str) -> List<(Int, Int)> {
+  var input = ""
+  for y in 4..256 by 4 {
+    for x in 4..256 by 4 { input.add("{x},{y}\n") }
+  }
+
+  run_command(command, input: input).stdout.lines().map(line => {
+    [x, y] = line.split(',').filter_map(axis => axis.to_int()) else panic("a velocity has two axes")
+    (x, y)
+  })
+}
+
+fn speed_of(velocity: (Int, Int)) -> F64 {
+  F64(velocity.0 * velocity.0 + velocity.1 * velocity.1).sqrt()
+}
+
+fn words_for(before: (Int, Int), after: (Int, Int)) -> Str {
+  if before == after { return "exactly as before" }
+  if after == (0, 0) { return "now still" }
+  if before == (0, 0) { return "now moving" }
+  if speed_of(after) == speed_of(before) { return "the same speed, slightly turned" }
+  if speed_of(after) > speed_of(before) { "faster" } else { "slower" }
+}
+
+// How far a color's red, green and blue are from white.
+fn ink(fill: Str) -> List<Int> {
+  [1, 3, 5].map(at => 255 - Int(fill[at..at + 2].parse_digits(16) else panic("a color is in hex")))
+}
+
+// Whether a color is another one thinned with white, to no less than a fifth.
+fn is_tint(fill: Str, full: Str) -> Bool {
+  (thinned, whole) = (ink(fill), ink(full))
+  whole.sum() / 5 <= thinned.sum() <= whole.sum()
+    and [0, 1, 2].all(at => (thinned[at] - whole[at] * thinned.sum() / whole.sum()).abs() <= 2)
+}
+
+test "each square of the map shows what the pointer does there once it's approved" with scenarios {
+  set_time_limit(120s)
+  with_tool(() => {
+    approve_fit(fit_sam)
+    before = velocities_from("old-curve")
+    after = velocities_from("steer sam")
+    page = sam_page()
+    [changes, old_speeds, new_speeds] = page.pictures else panic("a map has three pictures")
+    expect before.size == 3969 and after.size == 3969
+
+    for picture in page.pictures {
+      view = picture.view else panic("a picture has a view")
+      expect picture.squares.size == 3969
+      for at, square in picture.squares {
+        (left, top) = (at % 63 * 10 - 315, at / 63 * 10 - 315)
+        expect square.area == Area { left, top, right: left + 10, bottom: top + 10 }
+        expect view.has(Spot { x: left, y: top }) and view.has(Spot { x: left + 10, y: top + 10 })
+      }
+    }
+
+    // A square has the legend's color for its change, and can't pass for any other.
+    for at, square in changes.squares {
+      words = words_for(before[at], after[at])
+      expect square.tip == "{words}: {speed_of(before[at]).ceil()} to {speed_of(after[at]).ceil()}"
+      for (color, item) in page.legend {
+        if item.ends_with(words) {
+          expect is_tint(square.fill, color)
+        } else {
+          expect square.fill != color
+        }
+      }
+    }
+
+    // White is still, and a faster square is never paler.
+    for (squares, velocities) in [(old_speeds.squares, before), (new_speeds.squares, after)] {
+      for at, square in squares {
+        expect square.tip == "{speed_of(velocities[at]).ceil()}"
+        expect (square.fill == "#ffffff") == (velocities[at] == (0, 0))
+      }
+
+      by_speed = squares.sorted_by(square => square.tip.to_int() else panic("a speed is a number"))
+      expect by_speed.map(square => ink(square.fill).sum()).is_sorted()
+    }
   })
 }
 
