@@ -8,6 +8,12 @@
 - **Who chooses the resting zone?** The user can give it. If they don't, it's drawn around the
   resting samples, and they choose it by approving the map.
 - **What does approval do?** SPEC.md doesn't say. Here, a fit can't steer until it's approved.
+  `old-curve` needs no approval, since it's the old module alone.
+- **Should a change to the centering need a new approval?** Today it doesn't. The map and its code
+  are about positions, and not about which readings lead to each.
+- **What if a reach is past the rim?** Samples near a corner can give a direction, or an estimated
+  one beside it, a longer reach than there's room for along its middle. A push there then never gets
+  to the top speed. The map draws that reach on the rim, and the summary gives the rim's speeds.
 
 ## Rules that must always hold
 1. While the stick is inside my resting zone, the pointer doesn't move.

@@ -39,25 +39,60 @@ the real pointer are left to the programs on either side of it. The exit code is
 a garbled reading, and 2 for a bad option or a file that can't be used.
 
 ## What's proved
-For any tables, and whatever velocities the old curve gives:
+**The pointer,** for any tables, and whatever velocities the old curve gives:
 - A position inside the resting zone doesn't move the pointer, and nor does the center.
 - Outside that zone, a locked direction gives exactly the old velocity. A direction is the
   positions less than 22.5 degrees from its line.
 - No position is faster than the top speed, diagonals included.
 - Locks and a top speed are refused together exactly when they can't both be kept.
-- An unlocked direction never sends the pointer against the stick, and no position panics.
-- A fit keeps the top speed, locks and zone that were chosen, and a default zone holds every
-  resting sample.
-- The comparison covers every position, and calls one unchanged exactly when it is.
+- An unlocked direction goes the way that the stick does, with each axis rounded toward zero. Its
+  speed is its table's along its middle, and elsewhere between that and its neighbor's. How it's
+  shared between the two is only tested. No position panics.
+- The old velocities are the answers that the C side gave when it was asked about every position,
+  each kept for its own position. That those are the old curve's is only tested.
 
-The claims have their own definitions of being in the zone, of a locked direction and of a position's
-old velocity, and the code's lookups are proved to agree with them.
+These claims have their own definitions of being in the zone, of a locked direction and of a
+position's old velocity, and the code's lookups are proved to agree with them.
+
+**The fit,** for any samples and choices. Reading those from the files and options is only tested.
+- It keeps the top speed, locks and zone that were chosen. A default zone holds every resting
+  sample, with just one step to spare.
+- A direction's reach is the median distance of its own reaching samples from the zone. With none,
+  it's the mean of the nearest measured reach on each side.
+- An unlocked direction's table never falls, and gets to the top speed at that reach. So a push
+  that far along the direction's middle gives the top speed, less rounding.
+- Outside the zone, a push in an unlocked direction always moves the pointer. The exception is on
+  the side next to a locked direction, where the old speed was a pixel a second or less.
+- Samples are refused only for the reasons in NOTES.md, and none makes the fitting panic.
+
+**The map,** as far as the numbers that it's drawn from. Turning those into HTML is only tested.
+- The comparison covers every position, and calls one unchanged exactly when it is.
+- The zone's box covers the squares of the resting zone, and no part of any other.
+- The reach line has a corner on the middle of each direction, in the first square that's as far as
+  its reach, or else on the rim.
+- A direction's name ends in "(locked)" exactly when it's locked.
+- The map is drawn from the same fit that's handed over to be saved as the proposal.
+
+**The approval.** Codes are compared each time `approve` or `steer` starts, and what's proved is
+that nothing gets around that check.
+- Only `approve` saves approved.json. It saves just the proposal, and only if the code that was
+  typed is that proposal's.
+- `steer` runs only the fit in approved.json, and only if that fit still has the saved code. All
+  that it prints to standard output is that fit's velocity for the latest reading, or `0,0` after
+  a garbled one. That it answers every line is only tested.
+- The code is a hash of a listing that changes whenever any position's old or new velocity does.
+
+The code is only 32 bits of SHA-256, so two fits share one about once in four billion. It guards
+against mix-ups, and not against someone who can edit the folder and work out a code.
 
 ## What's only tested or checked
-The C code isn't proved. It runs in a sandbox, and the range of its answers is checked on every call.
-The approval code is checked each time `approve` or `steer` starts.
+The C code isn't proved, and nor is its glue. It runs in a sandbox, and the range of its answers is
+checked on every call. The limits on a saved fit are checked as it's read.
 
-These are tested: collecting the old velocities from C, measuring reach, that a push in a fit with
-no locks always moves the pointer, drawing the map, reading options and files, printing velocities,
-and approving through crashes or beside another run. A script also checks the first three rules
-on all 65,536 raw readings, through the built program.
+Besides what's named above, these are tested: centering, parsing readings, the summary, saving the
+proposal and its map, and approving through crashes or beside another run.
+
+Tests read the map back from its HTML. They check its marks for generated zones, reaches and locks,
+and compare each square of the example's map with what `steer` and `old-curve` print. No test shows
+the page in a browser. A script checks the spec's three rules on all 65,536 raw readings, through
+the built program, and works out the approval code from what that printed.
