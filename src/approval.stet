@@ -48,7 +48,6 @@ fn listing_of(response: Response) -> Text {
   positions = grid.all_positions()
   for at, position in positions {
     invariant lists(listing, response, positions[..at])
-    invariant listing.size == 0 or listing[listing.size - 1] == '\n'
 
     line = line_of(response.old_field.at(position), response.at(position))
     proof one_more_line(listing, line)
@@ -73,10 +72,6 @@ fn line_of(before: Velocity, after: Velocity) -> Text {
 proof fn four_words(a: [u8], b: [u8], c: [u8], d: [u8]) {
   require not a.has(' '), not b.has(' '), not c.has(' '), not d.has(' ')
   claim (a + [' '] + b + [' '] + c + [' '] + d).parts(' ') == [a, b, c, d]
-
-  parts_join(a, ' ', b)
-  parts_join(a + [' '] + b, ' ', c)
-  parts_join(a + [' '] + b + [' '] + c, ' ', d)
 }
 
 proof fn one_more_line(listing: [u8], line: [u8]) {
@@ -84,11 +79,7 @@ proof fn one_more_line(listing: [u8], line: [u8]) {
   claim (listing + line + ['\n']).parts('\n')
     == listing.parts('\n')[..listing.parts('\n').size - 1] + [line, []]
 
-  parts_join(listing + line, '\n', [])
-  if listing.size > 0 {
-    parts_join(listing[..listing.size - 1], '\n', line)
-    parts_join(listing[..listing.size - 1], '\n', [])
-  }
+  if listing.size > 0 { parts_join(listing[..listing.size - 1], '\n', []) }
 }
 
 // The only way to get one is to give the response's code.

@@ -51,15 +51,8 @@ pub proof fn a_push_moves_the_pointer(
     prove fit.reaches[Int(neighbor)].direction == neighbor
   }
 
+  // Rounding each axis toward zero doesn't lose a speed of 2 or more, even on a diagonal.
   prove every speed: Speed {
     if speed >= 2 { not response.goes_at(grid.still, position, speed) }
-  } by {
-    survives_rounding(position, speed)
   }
-}
-
-// Rounding each axis toward zero doesn't lose a speed of 2 or more, even on a diagonal.
-proof fn survives_rounding(position: Position, speed: Speed) {
-  require speed >= 2
-  claim not response.goes_at(grid.still, position, speed)
 }

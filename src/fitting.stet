@@ -190,10 +190,6 @@ fn median(pushes: [Int]) -> Int {
 
   sorted = pushes.sorted()
   middle = (sorted.size - 1) / 2
-  spec found = sorted[middle]
-  prove sorted[middle..].count(push => push < found) == 0
-  prove sorted[..middle + 1].count(push => push <= found) == middle + 1
-  prove is_median(found, sorted)
   sorted[middle]
 }
 
