@@ -55,8 +55,8 @@ These claims have their own definitions of being in the zone, of a locked direct
 position's old velocity, and the code's lookups are proved to agree with them.
 
 **The fit,** for any samples and choices. Reading those from the files and options is only tested.
-- It keeps the top speed, locks and zone that were chosen. A default zone holds every resting
-  sample, with just one step to spare.
+- It keeps the top speed, locks and zone that were chosen. A default zone holds the center and
+  every resting sample, with just one step to spare.
 - A direction's reach is the median distance of its own reaching samples from the zone. With none,
   it's the mean of the nearest measured reach on each side.
 - An unlocked direction's table never falls, and gets to the top speed at that reach. So a push
@@ -89,8 +89,9 @@ against mix-ups, and not against someone who can edit the folder and work out a 
 The C code isn't proved, and nor is its glue. It runs in a sandbox, and the range of its answers is
 checked on every call. The limits on a saved fit are checked as it's read.
 
-Besides what's named above, these are tested: centering, parsing readings, the summary, saving the
-proposal and its map, and approving through crashes or beside another run.
+Besides what's named above, these are tested: centering, parsing readings, the summary, making a
+file's path from its name, saving the proposal and its map, and approving through crashes or beside
+another run.
 
 Tests read the map back from its HTML. They check its marks for generated zones, reaches and locks,
 and compare each square of the example's map with what `steer` and `old-curve` print. No test shows
