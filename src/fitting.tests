@@ -32,6 +32,24 @@ test "a direction with no samples takes the mean of the nearest on each side" {
   expect fit_reaching([(0, 9)]).reaches.all(each => each.reach == 7)
 }
 
+fn Fit.velocity_at(self, x: grid.Coordinate, y: grid.Coordinate) -> grid.Velocity {
+  Response(@profile, old_module.old_field()).at(Position { x, y })
+}
+
+test "someone who reaches the corners gets the top speed straight up too" {
+  fitted = fit_reaching([(31, -31), (-31, -31)])
+  expect fitted.velocity_at(0, -31) == grid.Velocity { x: 0, y: -400 }
+  expect fitted.reach(:up) == 29 and fitted.reach(:up_right) == 42
+}
+
+test "a hand that rests far to the right still gets the top speed that way" {
+  // The reach to the right is first estimated from the left's, and then measured off its middle.
+  reaching = positions([each((-27, 0), (31, -10))])
+  fitted = fit(Samples { resting: positions([(24, 0)]), reaching }, Choices { top_speed: 600 })
+  expect fitted.velocity_at(31, 0) == grid.Velocity { x: 600, y: 0 }
+  expect fitted.reach(:right) == 6
+}
+
 test "samples that can't give a usable fit are refused" {
   expect fit_reaching([]) fails Problem.no_reaching_samples
   expect fit_reaching([(0, 0)]) fails Problem.no_reaching_samples
