@@ -27,6 +27,29 @@ pub proof fn reach_gives_top_speed(
   }
 }
 
+// Whatever the samples are, the stick has room to get to the top speed in each unlocked direction.
+pub proof fn rim_gives_top_speed(
+  samples: Samples,
+  choices: Choices,
+  fit: Fit,
+  fitted: Response,
+  direction: Direction,
+  position: Position,
+) {
+  require fitting.fit(samples, choices) returns made and made == fit
+  require fitted.profile == fit.profile
+  require not choices.locked.has(direction)
+  require position.x == 31 * direction.x, position.y == 31 * direction.y
+
+  claim response.goes_at(fitted.at(position), position, choices.top_speed)
+
+  measured = fit.reaches[Int(direction)]
+  prove measured.direction == direction
+  prove direction.holds(position) and direction.side_of(position.x, position.y) == 0
+  prove fit.profile.zone.push(position) >= measured.reach
+  reach_gives_top_speed(samples, choices, fit, fitted, position)
+}
+
 // Outside the resting zone, a push in an unlocked direction moves the pointer. The one exception is
 // beside a locked direction, where it eases toward an old speed that was a pixel a second or less.
 pub proof fn a_push_moves_the_pointer(
