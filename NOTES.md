@@ -11,9 +11,6 @@
   `old-curve` needs no approval, since it's the old module alone.
 - **Should a change to the centering need a new approval?** Today it doesn't. The map and its code
   are about positions, and not about which readings lead to each.
-- **What if a reach is past the rim?** Samples near a corner can give a direction, or an estimated
-  one beside it, a longer reach than there's room for along its middle. A push there then never gets
-  to the top speed. The map draws that reach on the rim, and the summary gives the rim's speeds.
 
 ## Rules that must always hold
 1. While the stick is inside my resting zone, the pointer doesn't move.
@@ -30,6 +27,7 @@
   shorter of two middles. Its table gets to the top speed there, and stays at it.
 - A direction with no reaching samples takes the mean of the nearest measured one on each side, and
   is marked as estimated.
+- A reach, measured or estimated, stops at the rim along the middle of its direction.
 - A fit is refused if half or more of a direction's reaching samples are inside the resting zone,
   even if it's locked. It's also refused with no resting samples, or no reaching ones off the center.
 - Every resting sample counts toward the default zone, spasms included. If that zone would meet the

@@ -58,9 +58,10 @@ position's old velocity, and the code's lookups are proved to agree with them.
 - It keeps the top speed, locks and zone that were chosen. A default zone holds the center and
   every resting sample, with just one step to spare.
 - A direction's reach is the median distance of its own reaching samples from the zone. With none,
-  it's the mean of the nearest measured reach on each side.
+  it's the mean of the nearest measured reach on each side. Either stops at the rim.
 - An unlocked direction's table never falls, and gets to the top speed at that reach. So a push
-  that far along the direction's middle gives the top speed, less rounding.
+  that far along the direction's middle gives the top speed, less rounding, and a push to the rim
+  there always does.
 - Outside the zone, a push in an unlocked direction always moves the pointer. The exception is on
   the side next to a locked direction, where the old speed was a pixel a second or less.
 - Samples are refused only for the reasons in NOTES.md, and none makes the fitting panic.

@@ -30,15 +30,23 @@ spec fn is_median(reach: Int, pushes: [Int]) -> Bool {
   2 * pushes.count(push => push < reach) < pushes.size <= 2 * pushes.count(push => push <= reach)
 }
 
-spec fn is_measured(measured: DirectionReach, pushes: [Int]) -> Bool {
-  measured.sample_count == pushes.size and (pushes.size == 0 or is_median(measured.reach, pushes))
+// Whether a reach is the median of the pushes, or all the room there is if the median is farther.
+spec fn is_median_within(reach: Int, pushes: [Int], room: Int) -> Bool {
+  if reach < room { return is_median(reach, pushes) }
+  reach == room and 2 * pushes.count(push => push < room) < pushes.size
+}
+
+spec fn is_measured(measured: DirectionReach, pushes: [Int], zone: Zone) -> Bool {
+  room = room_toward(measured.direction, zone)
+  measured.sample_count == pushes.size
+    and (pushes.size == 0 or is_median_within(measured.reach, pushes, room))
 }
 
 // Whether each direction is in its place, with the count and the median of its own samples.
 spec fn are_measured(reaches: [DirectionReach], reaching: [Position], zone: Zone) -> Bool {
   reaches.size == 8 and every at, measured in reaches {
     measured.direction == Direction.all[at]
-      and is_measured(measured, pushes_toward(measured.direction, reaching, zone))
+      and is_measured(measured, pushes_toward(measured.direction, reaching, zone), zone)
   }
 }
 
@@ -51,20 +59,23 @@ spec fn first_known(known: [Reach?], from: Int, way: Int, eighths: Int) -> Reach
   known[(from + way * eighths).floor_mod(8)] else first_known(known, from, way, eighths + 1)
 }
 
-spec fn is_mean_of_nearest(reach: Int, known: [Reach?], at: Int) -> Bool {
+spec fn is_mean_of_nearest(reach: Int, known: [Reach?], at: Int, room: Int) -> Bool {
   first_known(known, at, -1, 1) is some(one)
     and first_known(known, at, 1, 1) is some(other)
-    and reach == (one + other) / 2
+    and reach == min((one + other) / 2, room)
 }
 
 spec fn known_reaches(reaches: [DirectionReach]) -> [Reach?] {
   reaches.map(each => if each.sample_count == 0 { none } else { some(each.reach) })
 }
 
-// Whether each direction with no samples has the mean of the nearest measured one on each side.
-spec fn are_estimated(reaches: [DirectionReach]) -> Bool {
+// Whether each direction with no samples has the mean of the nearest measured one on each side,
+// or as much of that as there's room for.
+spec fn are_estimated(reaches: [DirectionReach], zone: Zone) -> Bool {
   every at, each in reaches {
-    if each.sample_count == 0 { is_mean_of_nearest(each.reach, known_reaches(reaches), at) }
+    if each.sample_count == 0 {
+      is_mean_of_nearest(each.reach, known_reaches(reaches), at, room_toward(each.direction, zone))
+    }
   }
 }
 
@@ -109,7 +120,7 @@ pub fn fit(samples: Samples, choices: Choices) -> Fit {
     are_measured(result.reaches, samples.reaching, result.profile.zone)
   }
 
-  claim if succeeds { are_estimated(result.reaches) }
+  claim if succeeds { are_estimated(result.reaches, result.profile.zone) }
 
   // Each unlocked direction's table gets to the top speed at that direction's reach.
   claim if succeeds {
@@ -152,14 +163,15 @@ pub fn fit(samples: Samples, choices: Choices) -> Fit {
 fn measure_reaches(reaching: [Position], zone: Zone) -> List<DirectionReach> {
   claim fails == are_unusable(reaching, zone)
   claim if succeeds { are_measured(result, reaching, zone) }
-  claim if succeeds { are_estimated(result) }
+  claim if succeeds { are_estimated(result, zone) }
 
   measured = Direction.all.map(direction => measure_reach(direction, reaching, zone))
   if measured.all(found => found is none) { fail Problem.no_reaching_samples }
 
   known = measured.map(found => found?.reach)
-  reaches =
-    Direction.all.map(direction => measured[Int(direction)] else estimate_reach(direction, known))
+  reaches = Direction.all.map(
+    direction => measured[Int(direction)] else estimate_reach(direction, known, zone)
+  )
   prove known_reaches(reaches) == known
   reaches
 }
@@ -170,7 +182,7 @@ fn measure_reach(direction: Direction, reaching: [Position], zone: Zone) -> Dire
   claim fails == is_median(0, wanted)
   claim if succeeds { (result is none) == (wanted.size == 0) }
   claim if succeeds and result is some(measured) {
-    measured.direction == direction and is_measured(measured, wanted)
+    measured.direction == direction and is_measured(measured, wanted, zone)
   }
 
   pushes = reaching
@@ -179,8 +191,23 @@ fn measure_reach(direction: Direction, reaching: [Position], zone: Zone) -> Dire
 
   prove pushes == wanted
   if pushes.is_empty() { return none }
-  reach = Reach.of(median(pushes)) else fail Problem.trapped(direction)
+  usual = Reach.of(median(pushes)) else fail Problem.trapped(direction)
+  reach = min(usual, room_toward(direction, zone))
   DirectionReach { direction, reach, sample_count: pushes.size }
+}
+
+// The push from the zone to the rim, along the middle of a direction. A sample that's off the
+// middle, or a neighbor's, can be farther, and a table fitted to that would never get to its top.
+fn room_toward(direction: Direction, zone: Zone) -> Reach {
+  claim every position: Position {
+    if direction.holds(position)
+        and direction.side_of(position.x, position.y) == 0
+        and max(position.x.abs(), position.y.abs()) == 31 {
+      result == zone.push(position)
+    }
+  }
+
+  zone.push(Position { x: direction.x * grid.rim, y: direction.y * grid.rim })
 }
 
 // The median ignores a spasm or a missed try. Of two middles, the shorter is easier to reach.
@@ -194,13 +221,14 @@ fn median(pushes: [Int]) -> Int {
 }
 
 // Someone who can't hold a diagonal still passes through it, so it needs a table too.
-fn estimate_reach(direction: Direction, known: [Reach?]) -> DirectionReach {
+fn estimate_reach(direction: Direction, known: [Reach?], zone: Zone) -> DirectionReach {
   require known.size == 8, known[Int(direction)] is none, known.any(reach => reach is not none)
   claim result.direction == direction and result.sample_count == 0
-  claim is_mean_of_nearest(result.reach, known, Int(direction))
+  claim is_mean_of_nearest(result.reach, known, Int(direction), room_toward(direction, zone))
 
   sum = nearest_reach(direction, -1, known) + nearest_reach(direction, 1, known)
-  DirectionReach { direction, reach: sum / 2, sample_count: 0 }
+  reach = min(sum / 2, room_toward(direction, zone))
+  DirectionReach { direction, reach, sample_count: 0 }
 }
 
 fn nearest_reach(from: Direction, way: Int, known: [Reach?]) -> Reach {
