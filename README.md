@@ -70,7 +70,7 @@ position's old velocity, and the code's lookups are proved to agree with them.
 - The comparison covers every position, and calls one unchanged exactly when it is.
 - The zone's box covers the squares of the resting zone, and no part of any other.
 - The reach line has a corner on the middle of each direction, in the first square that's as far as
-  its reach, or else on the rim.
+  its reach.
 - A direction's name ends in "(locked)" exactly when it's locked.
 - The map is drawn from the same fit that's handed over to be saved as the proposal.
 

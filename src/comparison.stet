@@ -45,12 +45,12 @@ pub fn compare(response: Response) -> List<Cell> {
 }
 
 // Whether a position is in the middle of a direction, and is the first there that's as far as the
-// reach. If none is, it's the one on the rim.
+// reach.
 pub spec fn is_at_reach(position: Position, zone: Zone, direction: Direction, reach: Int) -> Bool {
   steps = max(position.x.abs(), position.y.abs())
   direction.holds(position)
     and direction.side_of(position.x, position.y) == 0
-    and (zone.push(position) >= reach or steps == grid.rim)
+    and zone.push(position) >= reach
     and every fewer in 1..steps {
       zone.push(Position { x: direction.x * fewer, y: direction.y * fewer }) < reach
     }
@@ -63,7 +63,6 @@ pub fn at_reach(cells: [Cell], response: Response, direction: Direction, reach: 
       and result == cells[result.position.index()]
   }
 
-  var position = Position { x: 0, y: 0 }
   for steps in 1..=grid.rim {
     invariant every fewer in 1..steps {
       response.profile.zone.push(Position { x: direction.x * fewer, y: direction.y * fewer })
@@ -71,8 +70,8 @@ pub fn at_reach(cells: [Cell], response: Response, direction: Direction, reach: 
     }
 
     position = Position { x: direction.x * steps, y: direction.y * steps }
-    if response.profile.zone.push(position) >= reach { break }
+    if response.profile.zone.push(position) >= reach { return cells[position.index()] }
   }
 
-  cells[position.index()]
+  panic("a reach stops at the rim")
 }

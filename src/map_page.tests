@@ -69,6 +69,19 @@ test "a reach that's past the rim is drawn on the rim" {
   expect reach_corners(fit, response, comparison.compare(response))[0] == Point { x: 0, y: -310 }
 }
 
+test "every reach that's listed is where the line is drawn" (reaching: List<Position>, zone: Zone) {
+  outside = reaching.filter(sample => not zone.contains(sample)) + [Position { x: 31, y: 31 }]
+  samples = Samples { resting: [Position { x: 0, y: 0 }], reaching: outside }
+  fit = fitting.fit(samples, Choices { top_speed: 600, zone })
+  response = Response(fit.profile, still_field)
+  for at, corner in reach_corners(fit, response, comparison.compare(response)) {
+    push = zone.push(Position { x: corner.x / unit, y: corner.y / unit })
+
+    // A diagonal step can add two to a push.
+    expect push - fit.reaches[at].reach is 0 | 1
+  }
+}
+
 test "each direction is named on its own side, and only the locked say so" (
   locked: List<Direction>,
 ) {
