@@ -28,6 +28,13 @@ pub fn with_fit(approved: Approved) -> Bool {
 
   claim never uses Stdout except [move_pointer]
 
+  // A message can wait forever for its reader, so the pointer is always stopped first.
+  claim before Log.line(_) {
+    last move_pointer(velocity) returned _ and velocity == grid.still
+  }
+
+  claim never uses Stderr
+
   steer(position => approved.response.at(position))
 }
 
