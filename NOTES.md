@@ -40,4 +40,5 @@
 - `fit` writes proposal.json and map.html, and `approve` writes approved.json. A new fit leaves the
   approved one in use, and `steer` reads it once, as it starts.
 - If approved.json or the old curve changes what any position does, `steer` refuses to start.
-- A garbled line is answered with `0,0` and reported, and steering goes on.
+- A garbled line is answered with `0,0` and then reported. Steering goes on once standard error has
+  taken the message.

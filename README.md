@@ -81,6 +81,7 @@ that nothing gets around that check.
 - `steer` runs only the fit in approved.json, and only if that fit still has the saved code. All
   that it prints to standard output is that fit's velocity for the latest reading, or `0,0` after
   a garbled one. That it answers every line is only tested.
+- `steer` stops the pointer before it reports a garbled line.
 - The code is a hash of a listing that changes whenever any position's old or new velocity does.
 
 The code is only 32 bits of SHA-256, so two fits share one about once in four billion. It guards

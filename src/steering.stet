@@ -46,15 +46,13 @@ fn steer(respond: fn(Position) -> Velocity) -> Bool {
   var line_number = 0, all_were_readings = true
   io.each_stdin_line(line => {
     line_number += 1
-    velocity = if parse_reading(line) is some(reading) {
-      respond(OldModule.center(reading))
+    if parse_reading(line) is some(reading) {
+      move_pointer(respond(OldModule.center(reading)))
     } else {
+      move_pointer(grid.still)
       Log.line("joyfit: line {line_number}: expected X,Y, each from 0 to 255")
       all_were_readings = false
-      grid.still
     }
-
-    move_pointer(velocity)
   })
 
   all_were_readings
