@@ -292,6 +292,22 @@ test "a new fit leaves the approved one in use, and needs its own code" with sce
   })
 }
 
+const old_curve_is_named = "Before is the old curve, and not a fit that was approved earlier."
+
+test "a second fit says that before, and a lock, mean the old curve" with scenarios {
+  with_tool(() => {
+    approve_fit(fit_sam)
+
+    // This takes Sam's push to the left from 600 back to 108.
+    printed = run_command("fit sam --top-speed 600 --lock left").stdout
+    for text in [printed, file_text("sam/map.html")] {
+      expect text.contains(old_curve_is_named) and text.contains("A lock keeps the old curve")
+    }
+
+    expect run_command("fit --help").stdout.contains("keep the old curve in this direction")
+  })
+}
+
 test "an approved fit that has been edited doesn't steer" with scenarios {
   with_tool(() => {
     approve_fit(fit_sam)
