@@ -308,6 +308,23 @@ test "a second fit says that before, and a lock, mean the old curve" with scenar
   })
 }
 
+test "a map's changes are from what steers today, unless it names the old curve" with scenarios {
+  set_time_limit(120s)
+  (earlier, later) = each((fit_sam, slow_fit), (slow_fit, fit_sam), (fit_sam, fit_sam))
+  with_tool(() => {
+    approve_fit(earlier)
+    today = velocities_from("steer sam")
+    approve_fit(later)
+    names_old_curve = file_text("sam/map.html").contains(old_curve_is_named)
+    before = if names_old_curve { velocities_from("old-curve") } else { today }
+    after = velocities_from("steer sam")
+    squares = sam_page().pictures[0].squares
+    for at in 0..3969 {
+      expect squares[at].tip.starts_with(words_for(before[at], after[at]))
+    }
+  })
+}
+
 test "an approved fit that has been edited doesn't steer" with scenarios {
   with_tool(() => {
     approve_fit(fit_sam)
