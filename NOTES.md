@@ -9,6 +9,9 @@
   resting samples, and they choose it by approving the map.
 - **What does approval do?** SPEC.md doesn't say. Here, a fit can't steer until it's approved.
   `old-curve` needs no approval, since it's the old module alone.
+- **Once a fit is approved, what's "the old output"?** Today it's always the C module's, for locks
+  and for the map, and both say so. So locking a direction that feels right in an approved fit takes
+  it back to the old curve. The alternative is to lock and compare with the approved fit.
 - **Should a change to the centering need a new approval?** Today it doesn't. The map and its code
   are about positions, and not about which readings lead to each.
 

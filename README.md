@@ -31,7 +31,7 @@ center. As on a screen, y grows downward.
 | Option of `fit` | What it chooses |
 |-|-|
 | `--top-speed N` | The fastest that the pointer may go, in pixels a second. It's required. |
-| `--lock DIRECTION` | A direction to keep as it is, such as `up` or `down-left`. Repeat it for more. The old curve goes up to 600, so a lock needs a top speed of about that. |
+| `--lock DIRECTION` | A direction that keeps the old curve, such as `up` or `down-left`. Repeat it for more. The old curve goes up to 600, so a lock needs a top speed of about that. |
 | `--resting-zone LEFT RIGHT UP DOWN` | How far the resting zone extends, from 0 to 30 steps of four counts. By default it's one step beyond the resting samples. |
 
 `steer` answers each line `X,Y` with a velocity in pixels a second. Reading the device and moving

@@ -28,7 +28,7 @@ type Command =
 
 data FitOptions {
   top_speed: TopSpeed,                              // the fastest that the pointer may go
-  lock: List<Direction>,                            // keep this direction as it is
+  lock: List<Direction>,                            // keep the old curve in this direction
   resting_zone: (Extent, Extent, Extent, Extent)?,  // in steps; by default, around the samples
 }
 

@@ -35,6 +35,7 @@ pub fn render(fit: Fit, response: Response, cells: [Cell], overview: Summary) ->
     <h1>Your joystick, fitted</h1>
     <p>Each square is a place where the stick can be. The box in the middle is your resting zone,
     where the pointer stays still. The dashed line is how far you reach.</p>
+    <p>{summary.baseline}</p>
     {changes}
     <ul>{overview.counts.map(((change, count)) => legend_item(change, count))}</ul>
     <p>A deeper blue or orange is a bigger change. Even the smallest shows, as a pale speck.</p>

@@ -12,6 +12,10 @@ pub data Summary { facts: List<Text>, rows: List<List<Text>>, counts: List<(Chan
 
 pub const headings: List<Text> = ["Direction", "Reach", "Samples", "Speed before", "Speed now"]
 
+// Once a fit has been approved, "before" could be taken to mean that one.
+pub const baseline = "Before is the old curve, and not a fit that was approved earlier. "
+  + "A lock keeps the old curve."
+
 pub const explanation =
   "Reach is in steps beyond the resting zone. " + "Speeds are at that reach, in pixels a second."
 
@@ -58,7 +62,7 @@ fn facts_of(fit: Fit) -> List<Text> {
 
 pub fn Summary.text(self) -> Text {
   directions = unicode.format_table([headings] + @rows, [:left, :right, :right, :right, :right])
-  var text = "{@facts.join("\n")}\n\n{directions}{explanation}\n\n"
+  var text = "{@facts.join("\n")}\n\n{directions}{explanation}\n{baseline}\n\n"
   text.add("Of the stick's {grid.position_count} positions:\n")
   for (change, count) in @counts { text.add("{"{count}".pad_start(6)}  {change.label}\n") }
   text
