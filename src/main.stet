@@ -8,7 +8,7 @@ import ./fitting { Choices, Problem }
 import ./folder
 import ./map_page
 import ./old_module
-import ./profile { TopSpeed }
+import ./profile { Profile, TopSpeed }
 import ./response { LockTooFast, Response }
 import ./resting_zone { Extent, Zone }
 import ./steering
@@ -48,6 +48,13 @@ fn FitOptions.choices(self) -> Choices {
   }
 }
 
+spec fn FitOptions.are_kept_by(self, proposal: Profile) -> Bool {
+  zone = proposal.zone
+  proposal.top_speed == @top_speed
+    and (@resting_zone is none or @resting_zone == (zone.left, zone.right, zone.up, zone.down))
+    and every direction: Direction { proposal.locks(direction) == @lock.has(direction) }
+}
+
 fn propose(path: Path, choices: Choices) {
   // The proposal is the fit to this folder's samples and these choices, and the map is of that fit.
   claim before fitting.fit(samples, chosen) {
@@ -74,6 +81,11 @@ fn propose(path: Path, choices: Choices) {
 fn tell(message: Str) { io.write_stdout("{message}\n") }
 
 fn run(command: Command) -> u8 {
+  // Only `fit` saves a proposal, and it has the top speed, the locks and the zone that were typed.
+  claim before folder.save_proposal(path, proposal, _) {
+    command is :fit(named, options) and path == named.path() and options.are_kept_by(proposal)
+  }
+
   // Only `approve` saves an approval, and it goes by the code that the user typed.
   claim before folder.approve(path, typed) {
     command is :approve(named, code) and path == named.path() and typed == code

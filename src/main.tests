@@ -275,6 +275,42 @@ test "each square of the map shows what the pointer does there once it's approve
   })
 }
 
+test "the pointer obeys the options that were typed, at each of their limits" with scenarios {
+  set_time_limit(120s)
+  clockwise = ["up", "up-right", "right", "down-right", "down", "down-left", "left", "up-left"]
+
+  // No two directions are locked in the same cases.
+  (top_speed, locks) = each(
+    (2, ""),
+    (600, "up-right down-right down-left up-left"),
+    (601, "right down-right left up-left left"),
+    (32767, "down down-left left up-left"),
+    (600, "up up-right right down-right down down-left left up-left"),
+  )
+
+  options = locks.words().map(name => " --lock {name}").join("")
+  with_tool(() => {
+    approve_fit("fit sam --top-speed {top_speed} --resting-zone 3 5 4 2{options}")
+    before = velocities_from("old-curve")
+    after = velocities_from("steer sam")
+    for at in 0..3969 {
+      (x, y) = (at % 63 - 31, at / 63 - 31)
+      eighths = (F64(x).atan2(F64(-y)).to_degrees() / 45.0).round().to_int()
+        else panic("a bearing is finite")
+
+      if -3 <= x <= 5 and -4 <= y <= 2 {
+        expect after[at] == (0, 0)
+      } else if locks.words().has(clockwise[eighths.floor_mod(8)]) {
+        expect after[at] == before[at]
+      } else {
+        expect after[at] != (0, 0)
+      }
+    }
+
+    expect after.map(velocity => speed_of(velocity).ceil()).max() == F64(top_speed)
+  })
+}
+
 // If this changes, everyone's approved fit stops steering when they upgrade.
 test "a fit's code stays the same from one version to the next" with scenarios {
   with_tool(() => { expect code_from(fit_sam) == "17c1fc4a" })
