@@ -7,7 +7,7 @@ import markup
 import ./approval { Approved, code_of }
 import ./fitting { Samples }
 import ./grid { Position, Reading }
-import ./old_module { OldModule }
+import ./old_module
 import ./profile { Profile }
 import ./response { LockTooFast, Response }
 
@@ -16,6 +16,15 @@ pub data Damaged { file: Text, reason: Text }
 fn file_in(folder: Path, file: Str) -> Path { "{folder}/{file}" }
 
 pub fn read_samples(folder: Path) -> Samples {
+  claim if succeeds {
+    (any read_positions(from, file) returned found {
+      from == folder and file == "resting.csv" and found == result.resting
+    })
+      and any read_positions(from, file) returned found {
+        from == folder and file == "reaching.csv" and found == result.reaching
+      }
+  }
+
   Samples {
     resting: read_positions(folder, "resting.csv"),
     reaching: read_positions(folder, "reaching.csv"),
@@ -24,9 +33,20 @@ pub fn read_samples(folder: Path) -> Samples {
 
 // Samples are raw readings, and get the same centering as the ones that steer.
 fn read_positions(folder: Path, file: Str) -> List<Position> {
+  // Every row of the file is a sample, at the position that the C side gave for it.
+  claim if succeeds {
+    any io.read_text(path, _) returned contents {
+      path == file_in(folder, file) and any csv.decode<Reading>(source, _, _) returned rows {
+        source == contents and any old_module.center_each(asked) returned positions {
+          asked == rows and positions == result
+        }
+      }
+    }
+  }
+
   text = io.read_text(file_in(folder, file))
   readings = csv.decode<Reading>(text, ',') catch e { fail Damaged { file, reason: "{e}" } }
-  readings.map(reading => OldModule.center(reading))
+  old_module.center_each(readings)
 }
 
 // A crash between the two saves leaves the earlier map, whose code won't approve a different fit.

@@ -9,6 +9,15 @@ pub port OldModule {
   curve_each(positions: [Position]) readonly -> List<Velocity>
 }
 
+pub fn center_each(readings: [Reading]) -> List<Position> {
+  claim result.size == readings.size
+  claim every at, reading in readings {
+    any OldModule.center(asked) returned answer { asked == reading and answer == result[at] }
+  }
+
+  readings.map(reading => OldModule.center(reading))
+}
+
 // The old output at every position.
 pub fn old_field() -> grid.Field {
   // The C module is asked about every position, and each answer is kept for the position asked.
