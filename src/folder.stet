@@ -56,6 +56,18 @@ pub fn save_proposal(folder: Path, proposal: Profile, page: Html) {
     path == file_in(folder, "proposal.json") or path == file_in(folder, "map.html")
   }
 
+  claim if succeeds {
+    any io.save(path, bytes, _) returned _ {
+      path == file_in(folder, "proposal.json") and json.spells(bytes, proposal)
+    }
+  }
+
+  claim if succeeds {
+    any io.save(path, bytes, _) returned _ {
+      path == file_in(folder, "map.html") and bytes == page.text().bytes
+    }
+  }
+
   claim never uses files except [io.lock, io.save]
 
   _lock = io.lock("{folder}/")
@@ -109,6 +121,14 @@ fn check_code(take profile: Profile, code: Str) -> Approved? {
   claim if result is some(approved) {
     approved.response.profile == old profile
       and code_of(approved.response).equals_no_case_ascii(code)
+  }
+
+  // The right code is never refused.
+  claim if result is none {
+    Response.new failed
+      or any Response.new(_, _) returned response {
+        response.profile == old profile and not code_of(response).equals_no_case_ascii(code)
+      }
   }
 
   // A fit with such a lock never had a map, so no code is right for it.

@@ -420,6 +420,15 @@ test "an interrupted approval leaves the old fit or the new one" with scenarios 
   })
 }
 
+test "an interrupted fit leaves the approved one steering" with scenarios {
+  set_time_limit(120s)
+  with_tool(() => {
+    approve_fit(fit_sam)
+    simulate(() => { _ = run_command(slow_fit) })
+    expect steer_sam() == sam_steers
+  })
+}
+
 test "two fits at once leave a map that goes with the proposal" with scenarios {
   set_time_limit(120s)
   with_tool(() => check_concurrent(fit_sam, slow_fit))
