@@ -67,25 +67,50 @@ spec fn conflicts_at(profile: Profile, old_field: Field, position: Position) -> 
 // The fastest of the old speeds that the locks would keep.
 pub data LockTooFast { direction: Direction, speed: Int }
 
+spec fn LockTooFast.is_at(self, profile: Profile, old_field: Field, position: Position) -> Bool {
+  @direction.holds(position)
+    and conflicts_at(profile, old_field, position)
+    and old_field.listed(position).speed() == @speed
+}
+
 pub fn Response.new(take profile: Profile, take old_field: Field) -> Response {
   claim fails == has_conflict(old profile, old old_field)
+
+  // A refusal names a lock that's at fault, and the lowest top speed that would do for them all.
+  claim if fails LockTooFast(lock) {
+    (any position: Position { lock.is_at(old profile, old old_field, position) })
+      and every position: Position {
+        if is_kept(old profile, position) {
+          is_within((old old_field).listed(position), lock.speed)
+        }
+      }
+  }
+
   claim if succeeds {
     result.profile == old profile and result.old_field == old old_field
   }
 
   var worst: LockTooFast? = none
+  spec var worst_position = Position { x: 0, y: 0 }
   positions = grid.all_positions()
   for at, position in positions {
     invariant if worst is some(conflict) {
-      has_conflict(profile, old_field) and conflict.speed > profile.top_speed
-    } else {
-      every seen in positions[..at] { not conflicts_at(profile, old_field, seen) }
+      conflict.is_at(profile, old_field, worst_position) and conflict.speed > profile.top_speed
+    }
+
+    invariant every seen in positions[..at] {
+      if is_kept(profile, seen) {
+        is_within(old_field.listed(seen), worst?.speed else profile.top_speed)
+      }
     }
 
     direction = compass.direction_of(position) else continue
     if profile.zone.contains(position) or not profile.is_locked(direction) { continue }
     speed = old_field.at(position).speed()
-    if speed > (worst?.speed else profile.top_speed) { worst = LockTooFast { direction, speed } }
+    if speed > (worst?.speed else profile.top_speed) {
+      worst = LockTooFast { direction, speed }
+      spec worst_position = position
+    }
   }
 
   if worst is some(conflict) { fail conflict }

@@ -61,6 +61,16 @@ test "a lock that's faster than the top speed is refused" {
   }
 }
 
+test "a refusal names the direction that's locked" {
+  locked = each(Direction.all)
+  curves =
+    Direction.all.map(direction => if direction == locked { Curve.locked } else { ramp(1, 9) })
+  expect Response(
+    Profile { zone, top_speed: 9, curves },
+    old_module.old_field(),
+  ) fails LockTooFast { direction: locked, speed: 600 }
+}
+
 test "a lock isn't refused for old speeds that the zone or another direction replaces" {
   fast = Velocity { x: 9999, y: 9999 }
   wild = Field {
