@@ -4,8 +4,16 @@ import ./approval { Approved }
 import ./grid { Position, Reading, Velocity }
 import ./old_module { OldModule }
 
+spec fn spells(line: [u8], reading: Reading) -> Bool {
+  line.cut(',') is (x, some(y))
+    and parsed_int(x.trim()) == reading.x
+    and parsed_int(y.trim()) == reading.y
+}
+
 // Reads a line such as "128,140".
 fn parse_reading(line: [u8]) -> Reading? {
+  claim every reading: Reading { (result == reading) == spells(line, reading) }
+
   (x, some(y)) = line.cut(',') else return none
   Reading { x: try u8.of(try x.trim().to_int()), y: try u8.of(try y.trim().to_int()) }
 }
@@ -45,6 +53,10 @@ pub fn with_old_curve() -> Bool { steer(position => OldModule.curve(position)) }
 fn steer(respond: fn(Position) -> Velocity) -> Bool {
   var line_number = 0, all_were_readings = true
   io.each_stdin_line(line => {
+    // Each line gets one answer, and it's the line itself that's parsed.
+    claim move_pointer.calls.size == 1
+    claim before move_pointer(_) { last parse_reading(parsed) returned _ and parsed == line }
+
     line_number += 1
     if parse_reading(line) is some(reading) {
       move_pointer(respond(OldModule.center(reading)))
