@@ -25,6 +25,14 @@ test "every reading lands on the grid, in order, and each axis is centered alike
   }
 }
 
+// An approval code doesn't cover the centering, so a change here moves every approved resting zone.
+test "each reading's position stays the same from one version to the next" {
+  for raw in 1..=255 {
+    steps = (raw - 128) / 4
+    expect centered(u8(raw), 128) == (steps, 0) and centered(128, u8(raw)) == (0, steps)
+  }
+}
+
 test "the curve has a dead zone, a soft start and a full speed of 600" {
   expect curve(0, 0) == (0, 0)
   expect curve(2, 0) == (0, 0)
