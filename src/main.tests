@@ -54,7 +54,8 @@ const sam_summary = """
   down-left               12        5           172        600
   left                    10        5           108        600
   up-left                  8        5            77        600
-  Reach is in steps beyond the resting zone. Speeds are at that reach, in pixels a second.
+  Reach is in steps beyond the resting zone.
+  Speeds are for a straight push that far, in pixels a second.
   Before is the old curve, and not a fit that was approved earlier. A lock keeps the old curve.
 
   Of the stick's 3969 positions:
@@ -188,7 +189,7 @@ test "every picture has the fit's marks, and the page has its numbers" with scen
     expect page.rows.map(row => row.join(" "))
       == printed[3..12].map(line => line.words().list().join(" "))
     expect page.legend.map(((_, words)) => words)
-      == printed[16..21].map(line => line.words().list().join(" "))
+      == printed[17..22].map(line => line.words().list().join(" "))
   })
 }
 

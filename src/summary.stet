@@ -16,8 +16,8 @@ pub const headings: List<Text> = ["Direction", "Reach", "Samples", "Speed before
 pub const baseline = "Before is the old curve, and not a fit that was approved earlier. "
   + "A lock keeps the old curve."
 
-pub const explanation =
-  "Reach is in steps beyond the resting zone. " + "Speeds are at that reach, in pixels a second."
+pub const explanation = "Reach is in steps beyond the resting zone.\n"
+  + "Speeds are for a straight push that far, in pixels a second."
 
 pub fn Summary.new(fit: Fit, response: Response, cells: [Cell]) -> Summary {
   rows = fit.reaches.map(measured => {
