@@ -13,7 +13,22 @@
   and for the map, and both say so. So locking a direction that feels right in an approved fit takes
   it back to the old curve. The alternative is to lock and compare with the approved fit.
 - **Should a change to the centering need a new approval?** Today it doesn't. The map and its code
-  are about positions, and not about which readings lead to each.
+  are about positions, and not about which readings lead to each. So if the C side's center were
+  moved to 140, an approved fit would drift with the stick let go, and only the tests would object.
+  Putting the centering in the code would have everyone approve once more.
+- **Should a full push that veers still get the top speed?** Today only a straight one is sure to,
+  since speeds ease toward the neighbor's. A user whose push left is 18 degrees toward a locked
+  up-left gets 214 of their 600. Easing only near the border would help, but be more abrupt there.
+- **Should every push outside the resting zone move the pointer?** Beside a lock, with a zone of
+  under two steps, up to eight positions stay still, as they did with the old curve. Moving them
+  would have those fits approved again.
+- **Should directions start from where the hand rests?** Today they start from the center. From a
+  rest 12 steps to the right, a push up goes up-right, and a short push left counts as a sample for
+  the right, inside the zone. Starting from the rest would leave locks and tables with unlike wedges.
+- **What should happen when the readings stop?** Today nothing is printed, so the last velocity
+  stands. A last line needs no newline, so `128,128` that's cut off at `128,12` is a full push up,
+  and a line that never ends is held in memory unanswered. `steer` could instead print `0,0` after a
+  silence or at the end, and treat an unfinished or overlong line as garbled.
 
 ## Rules that must always hold
 1. While the stick is inside my resting zone, the pointer doesn't move.

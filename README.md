@@ -35,8 +35,9 @@ center. As on a screen, y grows downward.
 | `--resting-zone LEFT RIGHT UP DOWN` | How far the resting zone extends, from 0 to 30 steps of four counts. By default it's one step beyond the resting samples. |
 
 `steer` answers each line `X,Y` with a velocity in pixels a second. Reading the device and moving
-the real pointer are left to the programs on either side of it. The exit code is 1 for a refusal or
-a garbled reading, and 2 for a bad option or a file that can't be used.
+the real pointer are left to the programs on either side of it. Nothing is printed when readings
+stop or `steer` ends, so the program that moves the pointer has to stop it then. The exit code is 1
+for a refusal or a garbled reading, and 2 for a bad option or a file that can't be used.
 
 ## What's proved
 **The pointer,** for any tables, and whatever velocities the old curve gives:
@@ -44,7 +45,8 @@ a garbled reading, and 2 for a bad option or a file that can't be used.
 - Outside that zone, a locked direction gives exactly the old velocity. A direction is the
   positions less than 22.5 degrees from its line.
 - No position is faster than the top speed, diagonals included.
-- Locks and a top speed are refused together exactly when they can't both be kept.
+- Locks and a top speed are refused together exactly when they can't both be kept. The refusal has
+  a lock that's at fault, and the lowest top speed that would do.
 - An unlocked direction goes the way that the stick does, with each axis rounded toward zero. Its
   speed is its table's along its middle, and elsewhere between that and its neighbor's. How it's
   shared between the two is only tested. No position panics.
@@ -54,9 +56,10 @@ a garbled reading, and 2 for a bad option or a file that can't be used.
 These claims have their own definitions of being in the zone, of a locked direction and of a
 position's old velocity, and the code's lookups are proved to agree with them.
 
-**The fit,** for any samples and choices. Reading those from the files and options is only tested.
-- It keeps the top speed, locks and zone that were chosen. A default zone holds the center and
-  every resting sample, with just one step to spare.
+**The fit,** for any samples and choices.
+- The proposal that's saved has the top speed, locks and zone that were given as options.
+- Its samples are all the rows of the two files, each where the C side centered it.
+- A default zone holds the center and every resting sample, with just one step to spare.
 - A direction's reach is the median distance of its own reaching samples from the zone. With none,
   it's the mean of the nearest measured reach on each side. Either stops at the rim.
 - An unlocked direction's table never falls, and gets to the top speed at that reach. So a push
@@ -72,7 +75,7 @@ position's old velocity, and the code's lookups are proved to agree with them.
 - The reach line has a corner on the middle of each direction, in the first square that's as far as
   its reach.
 - A direction's name ends in "(locked)" exactly when it's locked.
-- The map is drawn from the same fit that's handed over to be saved as the proposal.
+- The map is drawn from the same fit as the proposal, and saving them succeeds only if both are saved.
 
 **The approval.** Codes are compared each time `approve` or `steer` starts, and what's proved is
 that nothing gets around that check.
@@ -80,7 +83,9 @@ that nothing gets around that check.
   typed is that proposal's.
 - `steer` runs only the fit in approved.json, and only if that fit still has the saved code. All
   that it prints to standard output is that fit's velocity for the latest reading, or `0,0` after
-  a garbled one. That it answers every line is only tested.
+  a garbled one.
+- Each line that's read gets one answer. It's a reading exactly when it's two whole numbers from 0
+  to 255, x and then y, with a comma between them.
 - `steer` stops the pointer before it reports a garbled line.
 - The code is a hash of a listing that changes whenever any position's old or new velocity does.
 
@@ -91,9 +96,9 @@ against mix-ups, and not against someone who can edit the folder and work out a 
 The C code isn't proved, and nor is its glue. It runs in a sandbox, and the range of its answers is
 checked on every call. The limits on a saved fit are checked as it's read.
 
-Besides what's named above, these are tested: centering, parsing readings, the summary, making a
-file's path from its name, saving the proposal and its map, and approving through crashes or beside
-another run.
+Besides what's named above, these are tested: centering, the names of options and directions, the
+summary and the messages, making a file's path from its name, that `approve` and `steer` go ahead
+once a code matches, and fitting or approving through crashes or beside another run.
 
 Tests read the map back from its HTML. They check its marks for generated zones, reaches and locks,
 and compare each square of the example's map with what `steer` and `old-curve` print. No test shows
