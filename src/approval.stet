@@ -78,8 +78,6 @@ proof fn one_more_line(listing: [u8], line: [u8]) {
   require not line.has('\n'), listing.size == 0 or listing[listing.size - 1] == '\n'
   claim (listing + line + ['\n']).parts('\n')
     == listing.parts('\n')[..listing.parts('\n').size - 1] + [line, []]
-
-  if listing.size > 0 { parts_join(listing[..listing.size - 1], '\n', []) }
 }
 
 // The only way to get one is to give the response's code.
