@@ -1,7 +1,12 @@
 // These tests run the real main on a simulated machine, with the real C module.
 import server/scenarios {
-  CommandResult, check_all_or_nothing, check_concurrent, read_file, run_command, write_file,
+  CommandResult, HostProcess, check_all_or_nothing, check_concurrent, read_file, run_command,
+  start_command, write_file,
 }
+import sim
+import tasks
+import unix { SignalKind }
+import ./grid { Position, Reading, Velocity }
 import ./old_module { OldModule }
 import ./page_reading { Area, Page, Spot, read_page }
 
@@ -400,6 +405,121 @@ test "a garbled line stops an approved fit's pointer too, and steering goes on" 
       stdout: "0,-600\n0,0\n0,600\n",
       stderr: "joyfit: line 2: expected X,Y, each from 0 to 255\n",
     }
+  })
+}
+
+// Tries both commands that steer. They agree at the rim and to the right, where Sam has a lock.
+fn with_each_steering(scene: fn(Str)) {
+  command = each("old-curve", "steer sam")
+  with_tool(() => {
+    if command == "steer sam" { approve_fit(fit_sam) }
+    scene(command)
+  })
+}
+
+fn pass_time(duration: Duration) { expect tasks.sleep(duration) is :woke }
+
+fn start_steering(command: Str, input: Str) -> HostProcess {
+  process = start_command(command)
+  process.type_text(input)
+  pass_time(10ms)
+  process
+}
+
+test "the end of the input stops a moving pointer" with scenarios {
+  with_each_steering(command => {
+    expect run_command(command, input: "176,128\n0,128\n")
+      == CommandResult { stdout: "108,0\n-600,0\n0,0\n" }
+    expect run_command(command, input: "0,128\r\n128,128\r\n")
+      == CommandResult { stdout: "-600,0\n0,0\n" }
+    expect run_command(command) == CommandResult {}
+  })
+}
+
+test "a signal stops a moving pointer, and then ends the program" with scenarios {
+  with_each_steering(command => {
+    for (signal, exit_code) in [(SignalKind.int, 130), (:term, 143), (:hup, 129), (:quit, 131)] {
+      for (input, output) in [
+        ("0,128\n", "-600,0\n0,0\n"),
+        ("0,128\n128,12", "-600,0\n0,0\n"),
+        ("128,128\n", "0,0\n"),
+        ("", ""),
+      ] {
+        process = start_steering(command, input)
+        process.signal(signal)
+        expect process.wait_for_exit(10ms) == exit_code
+        expect process.stdout() == output and process.stderr() == ""
+      }
+    }
+  })
+}
+
+test "input that can't be read stops a moving pointer" with scenarios {
+  with_each_steering(command => {
+    process = start_steering(command, "")
+    Stdin.read.answer_next(:failed(:other))
+    process.type_text("0,128\n")
+    expect process.wait_for_exit(10ms) == 2
+    expect process.stdout() == "-600,0\n0,0\n"
+    expect process.stderr() == "joyfit: \"standard input\": the system reported an error\n"
+  })
+}
+
+shared type CrashesAtRest {}
+
+CrashesAtRest is OldModule {
+  fn center(self, reading: Reading) -> Position {
+    if reading.x == 128 { panic("the C side crashed") }
+    Position { x: -31, y: 0 }
+  }
+
+  fn curve(self, _position: Position) -> Velocity { Velocity { x: -600, y: 0 } }
+  fn curve_each(self, _positions: [Position]) -> List<Velocity> { [] }
+}
+
+test "a crash of the old module stops a moving pointer"
+    with scenarios, OldModule = CrashesAtRest {} {
+  sim.allow_panics(1)
+  with_tool(() => {
+    outcome = run_command("old-curve", input: "0,128\n128,128\n0,128\n")
+    expect outcome.exit_code == 101 and outcome.stdout == "-600,0\n0,0\n"
+  })
+}
+
+const two_sample_summary = """
+  Top speed: 600 pixels a second.
+  Resting zone, in steps: 1 left, 1 right, 1 up, 1 down.
+
+  Direction   Reach    Samples  Speed before  Speed now
+  up             14  estimated           161        600
+  up-right       14  estimated           172        600
+  right          17          1           223        600
+  down-right     14  estimated           172        600
+  down           14  estimated           161        600
+  down-left      14  estimated           172        600
+  left           11          1           108        600
+  up-left        14  estimated           172        600
+  Reach is in steps beyond the resting zone.
+  Speeds are for a straight push that far, in pixels a second.
+  Before is the old curve, and not a fit that was approved earlier. A lock keeps the old curve.
+
+  Of the stick's 3969 positions:
+     453  exactly as before
+    3504  faster
+      12  now moving
+
+  Open map.html to see the changes, and the code to approve.
+
+  """
+
+test "a fit with just two reaching samples steers, and stops at the end" with scenarios {
+  with_tool(() => {
+    write_file("sam/resting.csv", "x,y\n128,128\n")
+    write_file("sam/reaching.csv", "x,y\n80,128\n200,128\n")
+    expect run_command("fit sam --top-speed 600") == CommandResult { stdout: two_sample_summary }
+    expect run_command("approve sam ca96ae6d") == CommandResult { stdout: "Approved.\n" }
+    expect run_command("steer sam", input: "128,128\n200,128\n80,128\n")
+      == CommandResult { stdout: "0,0\n600,0\n-600,0\n0,0\n" }
   })
 }
 
