@@ -21,6 +21,10 @@ fn parse_reading(line: [u8]) -> Reading? {
 expect parse_reading("0, 255") == Reading { x: 0, y: 255 }
 expect parse_reading(each("", "1", "1,", "1,2,3", "256,0", "0,-1", "1.5,2")) is none
 
+spec fn pointer_is_still() -> Bool {
+  move_pointer never called or (last move_pointer(velocity) returned _ and velocity == grid.still)
+}
+
 pub fn with_fit(approved: Approved) -> Bool {
   // Each velocity is the approved fit's for the latest reading, or stops the pointer if that was
   // garbled. Nothing else is printed.
@@ -51,6 +55,9 @@ pub fn with_old_curve() -> Bool { steer(position => OldModule.curve(position)) }
 // Answers each line of standard input as it arrives, and returns whether all were readings. A
 // garbled line stops the pointer but not the stream, since it may be its user's only pointer.
 fn steer(respond: fn(Position) -> Velocity) -> Bool {
+  // However steering ends, it leaves the pointer still, unless the output itself has failed.
+  claim move_pointer failed _ or pointer_is_still()
+
   var line_number = 0, all_were_readings = true
   io.each_stdin_line(line => {
     // Each line gets one answer, and it's the line itself that's parsed.
