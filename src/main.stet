@@ -2,6 +2,7 @@
 import cli
 import io
 import system
+import tasks
 import ./comparison
 import ./compass { Direction }
 import ./fitting { Choices, Problem }
@@ -161,6 +162,7 @@ fn main() -> u8 {
       folder.Unapproved(reason) => report(1, explain_unapproved(reason))
       folder.Damaged(damaged) => report(2, "{damaged.file}: {damaged.reason}")
       io.Error(error) => report(2, "{error}")
+      tasks.StopReport(crash) => report(101, "{crash}")
     }
   }
 }

@@ -31,7 +31,7 @@ fn refusal(exit_code: u8, message: Str) -> CommandResult {
 test "the old module steers" with scenarios {
   with_tool(() => {
     expect run_command("old-curve", input: "128,128\n255,128\r\n128,80")
-      == CommandResult { stdout: "0,0\n600,0\n0,-108\n" }
+      == CommandResult { stdout: "0,0\n600,0\n0,-108\n0,0\n" }
     expect run_command("old-curve") == CommandResult {}
   })
 }
@@ -40,7 +40,7 @@ test "a garbled line stops the pointer, and steering goes on" with scenarios {
   with_tool(() => {
     expect run_command("old-curve", input: "255,128\n25x\n0,128\n") == CommandResult {
       exit_code: 1,
-      stdout: "600,0\n0,0\n-600,0\n",
+      stdout: "600,0\n0,0\n-600,0\n0,0\n",
       stderr: "joyfit: line 2: expected X,Y, each from 0 to 255\n",
     }
   })
@@ -159,7 +159,7 @@ fn approve_fit(fit: Str) {
 
 // At rest, at Sam's reach to the left, and part of the way to the right.
 const readings = "144,132\n80,128\n176,128\n"
-const sam_steers = CommandResult { stdout: "0,0\n-600,0\n108,0\n" }
+const sam_steers = CommandResult { stdout: "0,0\n-600,0\n108,0\n0,0\n" }
 const slow_fit = "fit sam --top-speed 200"
 
 fn steer_sam() -> CommandResult { run_command("steer sam", input: readings) }
@@ -205,7 +205,9 @@ fn velocities_from(command: Str) -> List<(Int, Int)> {
     for x in 4..256 by 4 { input.add("{x},{y}\n") }
   }
 
-  run_command(command, input: input).stdout.lines().map(line => {
+  var lines = run_command(command, input: input).stdout.lines()
+  expect lines.pop() == "0,0"  // The last position is a push, so the end has to stop the pointer.
+  lines.map(line => {
     [x, y] = line.split(',').filter_map(axis => axis.to_int()) else panic("a velocity has two axes")
     (x, y)
   })
@@ -331,7 +333,7 @@ test "a new fit leaves the approved one in use, and needs its own code" with sce
       == refusal(1, "that isn't the latest fit's code; look at map.html, or run fit again")
     expect steer_sam() == sam_steers
     expect run_command("approve sam {second}").exit_code == 0
-    expect steer_sam() == CommandResult { stdout: "0,0\n-200,0\n33,0\n" }
+    expect steer_sam() == CommandResult { stdout: "0,0\n-200,0\n33,0\n0,0\n" }
   })
 }
 
@@ -402,7 +404,7 @@ test "a garbled line stops an approved fit's pointer too, and steering goes on" 
     approve_fit(fit_sam)
     expect run_command("steer sam", input: "128,0\n128\n128,255\n") == CommandResult {
       exit_code: 1,
-      stdout: "0,-600\n0,0\n0,600\n",
+      stdout: "0,-600\n0,0\n0,600\n0,0\n",
       stderr: "joyfit: line 2: expected X,Y, each from 0 to 255\n",
     }
   })

@@ -1,4 +1,5 @@
 // The older C module in legacy/. old_module.c answers this port by calling it.
+import tasks
 import ./grid { Position, Reading, Velocity }
 
 pub port OldModule {
@@ -7,6 +8,19 @@ pub port OldModule {
 
   // The same for many positions, since each call crosses into another process.
   curve_each(positions: [Position]) readonly -> List<Velocity>
+}
+
+// A crash of the C side is a panic. These two fail instead, so that steering can stop the pointer.
+pub fn isolated_center(reading: Reading) -> Position {
+  claim if succeeds {
+    any OldModule.center(asked) returned answer { asked == reading and answer == result }
+  }
+
+  tasks.isolated(() => OldModule.center(reading))
+}
+
+pub fn isolated_curve(position: Position) -> Velocity {
+  tasks.isolated(() => OldModule.curve(position))
 }
 
 pub fn center_each(readings: [Reading]) -> List<Position> {

@@ -1,8 +1,10 @@
 // Turns a stream of readings into a stream of pointer velocities, a line for a line.
 import io
+import sockets
+import tasks
 import ./approval { Approved }
 import ./grid { Position, Reading, Velocity }
-import ./old_module { OldModule }
+import ./old_module
 
 spec fn spells(line: [u8], reading: Reading) -> Bool {
   line.cut(',') is (x, some(y))
@@ -30,7 +32,7 @@ pub fn with_fit(approved: Approved) -> Bool {
   // garbled. Nothing else is printed.
   claim before move_pointer(velocity) {
     if last parse_reading(_) returned some(reading) {
-      last OldModule.center(centered) returned position
+      last old_module.isolated_center(centered) returned position
         and centered == reading
         and velocity == approved.response.at(position)
     } else {
@@ -50,35 +52,72 @@ pub fn with_fit(approved: Approved) -> Bool {
   steer(position => approved.response.at(position))
 }
 
-pub fn with_old_curve() -> Bool { steer(position => OldModule.curve(position)) }
+pub fn with_old_curve() -> Bool { steer(position => old_module.isolated_curve(position)) }
 
-// Answers each line of standard input as it arrives, and returns whether all were readings. A
-// garbled line stops the pointer but not the stream, since it may be its user's only pointer.
-fn steer(respond: fn(Position) -> Velocity) -> Bool {
+// Answers each line of standard input as it arrives, and returns whether all were readings.
+fn steer(respond: fn(Position) -> Velocity fails tasks.StopReport) -> Bool {
   // However steering ends, it leaves the pointer still, unless the output itself has failed.
   claim move_pointer failed _ or pointer_is_still()
 
-  var line_number = 0, all_were_readings = true
-  io.each_stdin_line(line => {
-    // Each line gets one answer, and it's the line itself that's parsed.
-    claim move_pointer.calls.size == 1
-    claim before move_pointer(_) { last parse_reading(parsed) returned _ and parsed == line }
+  var session = Session {}
 
-    line_number += 1
-    if parse_reading(line) is some(reading) {
-      move_pointer(respond(OldModule.center(reading)))
-    } else {
-      move_pointer(grid.still)
-      Log.line("joyfit: line {line_number}: expected X,Y, each from 0 to 255")
-      all_were_readings = false
+  // With any shorter grace period, a reader that had stalled would never get the last 0,0.
+  (_, received) = sockets.until_signal([:int, :term, :hup, :quit], forever, () => {
+    session.answer_lines(respond) catch e {
+      session.stop()
+      fail e
     }
+
+    session.stop()
   })
 
-  all_were_readings
+  if received is some(signal) { Signals.exit_with_signal(signal) }
+  session.all_were_readings
+}
+
+type Session { line_number: Int = 0, all_were_readings: Bool = true, owes_stop: Bool = false }
+
+fn Session.answer_lines(edit self, respond: fn(Position) -> Velocity fails tasks.StopReport) {
+  io.each_stdin_line(line => {
+    if not tasks.is_canceled() { @answer(line, respond) }
+  }) catch io.Error { reason: :canceled, .. } {}
+}
+
+// A garbled line stops the pointer but not the stream, since it may be its user's only pointer.
+fn Session.answer(edit self, line: [u8], respond: fn(Position) -> Velocity fails tasks.StopReport) {
+  // Each line gets one answer, and it's the line itself that's parsed.
+  claim move_pointer.calls.size == 1
+  claim before move_pointer(_) { last parse_reading(parsed) returned _ and parsed == line }
+
+  @line_number += 1
+  if parse_reading(line) is some(reading) {
+    velocity = respond(old_module.isolated_center(reading)) catch crash {
+      @send(grid.still)
+      fail crash
+    }
+
+    @send(velocity)
+  } else {
+    @send(grid.still)
+    Log.line("joyfit: line {@line_number}: expected X,Y, each from 0 to 255")
+    @all_were_readings = false
+  }
+}
+
+fn Session.stop(edit self) {
+  if @owes_stop { @send(grid.still) }
+}
+
+fn Session.send(edit self, velocity: Velocity) {
+  // Nothing may follow a failed write. If it got as far as "60", a stop would make that "600,0".
+  @owes_stop = false
+  move_pointer(velocity)
+  @owes_stop = velocity != grid.still
 }
 
 fn move_pointer(velocity: Velocity) {
   claim if succeeds { io.printed() == "{velocity.x},{velocity.y}\n".bytes }
 
-  io.write_stdout("{velocity.x},{velocity.y}\n")
+  // A signal mustn't cut a line short, or hold back the last one.
+  tasks.uncanceled(forever, () => io.write_stdout("{velocity.x},{velocity.y}\n"))
 }

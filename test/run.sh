@@ -8,5 +8,19 @@ mkfifo readings velocities
 exec 3> readings 4< velocities
 echo 255,128 >&3
 test "$(timeout 20 head -n 1 <&4)" = 600,0
-exec 3>&- 4<&-
+
+# The end of the input stops the pointer.
+exec 3>&-
+test "$(timeout 20 cat <&4)" = 0,0
 wait $!
+
+# So does SIGTERM, even while there's always another reading to answer.
+yes 0,128 | "$PROGRAM" old-curve > velocities &
+exec 4< velocities
+read -r first <&4
+test "$first" = -600,0
+kill -TERM $!
+test "$(timeout 20 tail -n 1 <&4)" = 0,0
+exit_code=0
+wait $! || exit_code=$?
+test "$exit_code" = 143

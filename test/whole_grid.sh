@@ -21,6 +21,12 @@ code=$(sed -n 's/.*id="code">\([0-9a-f]*\)<.*/\1/p' kim/map.html)
 "$PROGRAM" steer kim < readings > new
 "$PROGRAM" old-curve < readings > old
 
+# The last reading is a push, so a stop follows the answers.
+for output in old new; do
+  test "$(tail -n 1 $output)" = 0,0
+  sed -i '$d' $output
+done
+
 paste -d , readings old new | awk -F , '
   function center(raw) { return raw == 0 ? -31 : int((raw - 128) / 4) }
   function wrong(why) { print why ": " $0; failed = 1; exit }
