@@ -525,6 +525,26 @@ test "a fit with just two reaching samples steers, and stops at the end" with sc
   })
 }
 
+fn garbled(line_number: Int) -> Text {
+  "joyfit: line {line_number}: expected X,Y, each from 0 to 255\n"
+}
+
+test "a last line with no newline is garbled, even if it looks whole" with scenarios {
+  with_each_steering(command => {
+    for last_line in ["128,12", "255,128", "255,128\r", " "] {
+      expect run_command(command, input: "0,128\n{last_line}")
+        == CommandResult { exit_code: 1, stdout: "-600,0\n0,0\n", stderr: garbled(2) }
+    }
+  })
+}
+
+test "a byte-order mark is allowed only at the start of the input" with scenarios {
+  with_tool(() => {
+    expect run_command("old-curve", input: "\u{feff}0,128\n\u{feff}0,128\n")
+      == CommandResult { exit_code: 1, stdout: "-600,0\n0,0\n", stderr: garbled(2) }
+  })
+}
+
 test "a different old curve needs a new approval" with scenarios {
   with_tool(() => {
     approve_fit(fit_sam)
