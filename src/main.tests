@@ -30,7 +30,7 @@ fn refusal(exit_code: u8, message: Str) -> CommandResult {
 
 test "the old module steers" with scenarios {
   with_tool(() => {
-    expect run_command("old-curve", input: "128,128\n255,128\r\n128,80")
+    expect run_command("old-curve", input: "128,128\n255,128\r\n128,80\n")
       == CommandResult { stdout: "0,0\n600,0\n0,-108\n0,0\n" }
     expect run_command("old-curve") == CommandResult {}
   })

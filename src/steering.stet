@@ -4,6 +4,7 @@ import sockets
 import tasks
 import ./approval { Approved }
 import ./grid { Position, Reading, Velocity }
+import ./lines { Line, Splitter }
 import ./old_module
 
 spec fn spells(line: [u8], reading: Reading) -> Bool {
@@ -23,6 +24,25 @@ fn parse_reading(line: [u8]) -> Reading? {
 expect parse_reading("0, 255") == Reading { x: 0, y: 255 }
 expect parse_reading(each("", "1", "1,", "1,2,3", "256,0", "0,-1", "1.5,2")) is none
 
+// An editor may put this at the start of a file of readings.
+const byte_order_mark = "\u{feff}"
+
+fn reading_in(line: Line, line_number: Int) -> Reading? {
+  claim if line is :whole(text) {
+    start = if line_number == 1 and text.starts_with(byte_order_mark) { 3 } else { 0 }
+    every reading: Reading { (result == reading) == spells(text[start..], reading) }
+  } else {
+    result is none
+  }
+
+  :whole(text) = line else return none
+  if line_number == 1 and text.strip_prefix(byte_order_mark) is some(rest) {
+    return parse_reading(rest)
+  }
+
+  parse_reading(text)
+}
+
 spec fn pointer_is_still() -> Bool {
   move_pointer never called or (last move_pointer(velocity) returned _ and velocity == grid.still)
 }
@@ -31,7 +51,7 @@ pub fn with_fit(approved: Approved) -> Bool {
   // Each velocity is the approved fit's for the latest reading, or stops the pointer if that was
   // garbled. Nothing else is printed.
   claim before move_pointer(velocity) {
-    if last parse_reading(_) returned some(reading) {
+    if last reading_in(_, _) returned some(reading) {
       last old_module.isolated_center(centered) returned position
         and centered == reading
         and velocity == approved.response.at(position)
@@ -77,20 +97,30 @@ fn steer(respond: fn(Position) -> Velocity fails tasks.StopReport) -> Bool {
 
 type Session { line_number: Int = 0, all_were_readings: Bool = true, owes_stop: Bool = false }
 
+// Goes on until the input ends or a signal comes.
 fn Session.answer_lines(edit self, respond: fn(Position) -> Velocity fails tasks.StopReport) {
-  io.each_stdin_line(line => {
-    if not tasks.is_canceled() { @answer(line, respond) }
-  }) catch io.Error { reason: :canceled, .. } {}
+  var splitter = Splitter()
+  loop {
+    received = io.read_stdin_chunk() catch io.Error { reason: :canceled, .. } { return }
+    chunk = received else break
+    for byte in chunk {
+      line = splitter.push(byte) else continue
+      if tasks.is_canceled() { return }
+      @answer(line, respond)
+    }
+  }
+
+  if splitter.has_unanswered() { @answer(:broken, respond) }
 }
 
 // A garbled line stops the pointer but not the stream, since it may be its user's only pointer.
-fn Session.answer(edit self, line: [u8], respond: fn(Position) -> Velocity fails tasks.StopReport) {
+fn Session.answer(edit self, line: Line, respond: fn(Position) -> Velocity fails tasks.StopReport) {
   // Each line gets one answer, and it's the line itself that's parsed.
   claim move_pointer.calls.size == 1
-  claim before move_pointer(_) { last parse_reading(parsed) returned _ and parsed == line }
+  claim before move_pointer(_) { last reading_in(parsed, _) returned _ and parsed == line }
 
   @line_number += 1
-  if parse_reading(line) is some(reading) {
+  if reading_in(line, @line_number) is some(reading) {
     velocity = respond(old_module.isolated_center(reading)) catch crash {
       @send(grid.still)
       fail crash
