@@ -545,6 +545,36 @@ test "a byte-order mark is allowed only at the start of the input" with scenario
   })
 }
 
+test "a line of more than 100 bytes is garbled, whatever it holds" with scenarios {
+  with_each_steering(command => {
+    for reading in ["176,128", "176,128\r"] {
+      input = "{reading.pad_start(100)}\n{reading.pad_start(101)}\n0,128\n"
+      expect run_command(command, input: input)
+        == CommandResult { exit_code: 1, stdout: "108,0\n0,0\n-600,0\n0,0\n", stderr: garbled(2) }
+    }
+
+    expect run_command(command, input: "0,128\n" + "176,128\r".repeat(30))
+      == CommandResult { exit_code: 1, stdout: "-600,0\n0,0\n", stderr: garbled(2) }
+  })
+}
+
+test "a long line is answered as soon as it's too long, and only then" with scenarios {
+  with_each_steering(command => {
+    process = start_steering(command, "0,128\n" + "8".repeat(100))
+    expect process.stdout() == "-600,0\n" and process.stderr() == ""
+
+    process.type_text("8")
+    pass_time(10ms)
+    expect process.stdout() == "-600,0\n0,0\n" and process.stderr() == garbled(2)
+
+    process.type_text(" ".repeat(300) + "0,128\n176,128\nx\n")
+    process.close_input()
+    expect process.wait_for_exit(1s) == 1
+    expect process.stdout() == "-600,0\n0,0\n108,0\n0,0\n"
+    expect process.stderr() == garbled(2) + garbled(4)
+  })
+}
+
 test "a different old curve needs a new approval" with scenarios {
   with_tool(() => {
     approve_fit(fit_sam)
