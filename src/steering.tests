@@ -20,7 +20,18 @@ table Pause | ms: Int {
   brief     | 3
 }
 
-data Step { pause: Pause, piece: Piece }
+// Spaces before a piece, which bring lines to each side of the limit.
+table Padding | size: Int {
+  bare        | 0
+  one         | 1
+  wide        | 92
+  wider       | 95
+  full        | 100
+}
+
+data Step { pause: Pause, padding: Padding, piece: Piece }
+
+fn Step.text(self) -> Text { " ".repeat(@padding.size) + @piece.text }
 
 // The old curve's answer to each reading that the pieces can spell.
 table model_velocity(line: Str) -> Str? {
@@ -36,8 +47,11 @@ table model_velocity(line: Str) -> Str? {
 fn model_answers(input: Str, has_ended: Bool) -> List<Text?> {
   var lines = input.split('\n').list(), answers = List<Text?>()
   unfinished = lines.pop() else panic("a split has a last part")
-  for line in lines { answers.push(model_velocity(line.trim())) }
-  if has_ended and unfinished != "" { answers.push(none) }
+  for line in lines {
+    answers.push(if line.size > 100 { none } else { model_velocity(line.trim()) })
+  }
+
+  if unfinished.size > 100 or (has_ended and unfinished != "") { answers.push(none) }
   answers
 }
 
@@ -45,8 +59,8 @@ test "steering prints what the model does" (steps: List<Step>) {
   var input = "", now = 0
   for step in steps {
     now += step.pause.ms
-    Stdin.after(Duration.from_ms(now), step.piece.text)
-    input.add(step.piece.text)
+    Stdin.after(Duration.from_ms(now), step.text())
+    input.add(step.text())
   }
 
   answers = model_answers(input, true)
