@@ -1,26 +1,36 @@
-// Splits input into lines as it arrives, and tells a whole line from a broken one.
+// Splits input into lines as it arrives, and tells a whole line from a broken one. std's LineReader
+// can report a long line at once or carry on after it, but not both.
 
-// A whole line has all its bytes but the newline.
+// This counts all that's before the newline, even a carriage return.
+const max_line_bytes = 100
+
+// A whole line has all its bytes but the newline. A broken one is too long, or was cut off.
 pub type Line = whole(List<u8>) | broken
 
-// `unfinished` is all that has come since the latest newline.
-pub type Splitter { pub readonly unfinished: List<u8> }
+// `start` is what has come since the latest newline, as far as the byte that makes it too long.
+pub type Splitter { start: List<u8> }
+  claim @start.size <= 101
 
-pub fn Splitter.new() -> Splitter { Splitter { unfinished: [] } }
+pub fn Splitter.new() -> Splitter { Splitter { start: [] } }
 
 // Takes the input's next byte, and returns a line if one is now due its answer.
 pub fn Splitter.push(edit self, byte: u8) -> Line? {
-  claim @unfinished == if byte == '\n' { [] } else { old @unfinished + [byte] }
-  claim match result {
-    some(:whole(text)) => byte == '\n' and text == old @unfinished
-    some(:broken) => false
-    none => byte != '\n'
+  claim @start == if byte == '\n' { [] } else { (old @start + [byte]).first_items(101) }
+  claim (result is some(:whole(_))) == (byte == '\n' and old @start.size <= 100)
+  claim (result is some(:broken)) == (byte != '\n' and old @start.size == 100)
+  claim if result is some(:whole(text)) { text == old @start }
+
+  if @is_too_long() {
+    if byte == '\n' { @start.clear() }
+    return none
   }
 
-  if byte == '\n' { return :whole(replace(edit @unfinished, [])) }
-  @unfinished.push(byte)
-  none
+  if byte == '\n' { return :whole(replace(edit @start, [])) }
+  @start.push(byte)
+  if @is_too_long() { :broken } else { none }
 }
 
 // Whether a line has begun, and hasn't been returned yet.
-pub fn Splitter.has_unanswered(self) -> Bool { not @unfinished.is_empty() }
+pub fn Splitter.has_unanswered(self) -> Bool { not @start.is_empty() and not @is_too_long() }
+
+fn Splitter.is_too_long(self) -> Bool { @start.size > max_line_bytes }
