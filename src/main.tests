@@ -575,6 +575,37 @@ test "a long line is answered as soon as it's too long, and only then" with scen
   })
 }
 
+test "half a second of silence stops a moving pointer, once" with scenarios {
+  with_each_steering(command => {
+    process = start_steering(command, "0,128\n")
+    pass_time(480ms)
+    expect process.stdout() == "-600,0\n"
+    pass_time(30ms)
+    expect process.stdout() == "-600,0\n0,0\n"
+
+    pass_time(1h)
+    process.type_text("176,128\n128,128\n")
+    pass_time(1h)
+    process.close_input()
+    expect process.wait_for_exit(1s) == 0
+    expect process.stdout() == "-600,0\n0,0\n108,0\n0,0\n" and process.stderr() == ""
+  })
+}
+
+test "part of a line doesn't restart the half second, and is kept" with scenarios {
+  with_each_steering(command => {
+    process = start_steering(command, "0,128\n17")
+    pass_time(400ms)
+    process.type_text("6,1")
+    pass_time(110ms)
+    expect process.stdout() == "-600,0\n0,0\n"
+
+    process.type_text("28\n")
+    pass_time(10ms)
+    expect process.stdout() == "-600,0\n0,0\n108,0\n" and process.stderr() == ""
+  })
+}
+
 test "a different old curve needs a new approval" with scenarios {
   with_tool(() => {
     approve_fit(fit_sam)
