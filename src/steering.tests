@@ -1,8 +1,25 @@
-// Steers from drawn input, and compares all that's printed with a plain model of the rules.
+// Steers from drawn input, and compares what's printed, and when, with a plain model of the rules.
+import sim
 import sockets { FakeSignals }
-import system { FakeStdin, FakeStdout }
+import system { FakeStdin }
 
-with Stdin = FakeStdin.new(""), Stdout = FakeStdout.new(), Signals = FakeSignals.new()
+data Printed { ms: Int, text: Text }
+
+shared type TimedStdout { start: MonotonicTime, printed: List<Printed> = [] }
+
+TimedStdout is Stdout {
+  fn write(self, _data: [u8]) { panic("a velocity mustn't wait in a buffer") }
+  fn flush(self) -> Stdout.flush { :done }
+
+  fn write_unbuffered(edit self, data: [u8], _more_ms: Int) -> Stdout.write_unbuffered {
+    @printed.push(Printed { ms: (Clock.monotonic() - @start).ms(), text: data.utf8_lossy() })
+    :done
+  }
+}
+
+with Stdin = FakeStdin.new(""),
+  Stdout = TimedStdout { start: Clock.monotonic() },
+  Signals = FakeSignals.new()
 
 table Piece | text: Str {
   left      | "0,128\n"
@@ -15,9 +32,13 @@ table Piece | text: Str {
   noise     | "x"
 }
 
+// These are multiples of 3, so nothing arrives at exactly 500 ms, where either answer is right.
 table Pause | ms: Int {
   at_once   | 0
   brief     | 3
+  halfway   | 249
+  nearly    | 498
+  long      | 3000
 }
 
 // Spaces before a piece, which bring lines to each side of the limit.
@@ -55,7 +76,35 @@ fn model_answers(input: Str, has_ended: Bool) -> List<Text?> {
   answers
 }
 
+const stop = "0,0\n"
+
+// The input ends with its last step.
+fn model_output(steps: [Step]) -> List<Printed> {
+  var input = "", now = 0, answered = 0, printed = List<Printed>()
+  for at, step in steps {
+    now += step.pause.ms
+    if printed.last() is some(latest) and latest.text != stop and now > latest.ms + 500 {
+      printed.push(Printed { ms: latest.ms + 500, text: stop })
+    }
+
+    input.add(step.text())
+    answers = model_answers(input, at == steps.size - 1)
+    for answer in answers[answered..] {
+      printed.push(Printed { ms: now, text: "{answer else "0,0"}\n" })
+    }
+
+    answered = answers.size
+  }
+
+  if printed.last() is some(latest) and latest.text != stop {
+    printed.push(Printed { ms: now, text: stop })
+  }
+
+  printed
+}
+
 test "steering prints what the model does" (steps: List<Step>) {
+  sim.set_max_delay(0s)  // The times are compared exactly.
   var input = "", now = 0
   for step in steps {
     now += step.pause.ms
@@ -63,10 +112,6 @@ test "steering prints what the model does" (steps: List<Step>) {
     input.add(step.text())
   }
 
-  answers = model_answers(input, true)
-  var expected = answers.map(answer => answer else "0,0")
-  if expected.last() is some(latest) and latest != "0,0" { expected.push("0,0") }
-
-  expect with_old_curve() == answers.all(answer => answer is not none)
-  expect Stdout.out.utf8_lossy().lines() == expected
+  expect with_old_curve() == model_answers(input, true).all(answer => answer is not none)
+  expect Stdout.printed == model_output(steps)
 }
