@@ -95,18 +95,31 @@ fn steer(respond: fn(Position) -> Velocity fails tasks.StopReport) -> Bool {
   session.all_were_readings
 }
 
-type Session { line_number: Int = 0, all_were_readings: Bool = true, owes_stop: Bool = false }
+// How long a velocity stands with no whole line after it.
+const max_silence = 500ms
+
+type Session {
+  line_number: Int = 0,
+  all_were_readings: Bool = true,
+  stop_due: MonotonicTime? = none,  // set while the pointer is moving
+}
 
 // Goes on until the input ends or a signal comes.
 fn Session.answer_lines(edit self, respond: fn(Position) -> Velocity fails tasks.StopReport) {
   var splitter = Splitter()
   loop {
-    received = io.read_stdin_chunk() catch io.Error { reason: :canceled, .. } { return }
-    chunk = received else break
-    for byte in chunk {
-      line = splitter.push(byte) else continue
-      if tasks.is_canceled() { return }
-      @answer(line, respond)
+    time_left = @stop_due.map(due => due - Clock.monotonic()) else forever
+    match tasks.limit_waits(time_left, () => Stdin.read(65_536)) {
+      :ok(chunk) => for byte in chunk {
+        line = splitter.push(byte) else continue
+        if tasks.is_canceled() { return }
+        @answer(line, respond)
+      }
+      :canceled if tasks.is_canceled() => return
+      :timed_out | :canceled => @stop()  // A read with no time left is canceled too.
+      :closed => break
+      :failed(reason) => fail io.Error { path: "standard input", reason }
+      :malformed => fail io.Error { path: "standard input", reason: :other }
     }
   }
 
@@ -135,14 +148,14 @@ fn Session.answer(edit self, line: Line, respond: fn(Position) -> Velocity fails
 }
 
 fn Session.stop(edit self) {
-  if @owes_stop { @send(grid.still) }
+  if @stop_due is not none { @send(grid.still) }
 }
 
 fn Session.send(edit self, velocity: Velocity) {
   // Nothing may follow a failed write. If it got as far as "60", a stop would make that "600,0".
-  @owes_stop = false
+  @stop_due = none
   move_pointer(velocity)
-  @owes_stop = velocity != grid.still
+  if velocity != grid.still { @stop_due = Clock.monotonic() + max_silence }
 }
 
 fn move_pointer(velocity: Velocity) {

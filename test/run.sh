@@ -2,16 +2,17 @@
 # Runs the built program, $PROGRAM, in an empty folder.
 set -eu
 
-# Each reading is answered while the input is still open.
+# Each reading is answered while the input is still open, and a silence stops the pointer.
 mkfifo readings velocities
 "$PROGRAM" old-curve < readings > velocities &
 exec 3> readings 4< velocities
 echo 255,128 >&3
-test "$(timeout 20 head -n 1 <&4)" = 600,0
+test "$(timeout 20 head -n 2 <&4 | tr '\n' ' ')" = '600,0 0,0 '
 
 # The end of the input stops the pointer.
+echo 0,128 >&3
 exec 3>&-
-test "$(timeout 20 cat <&4)" = 0,0
+test "$(timeout 20 cat <&4 | tr '\n' ' ')" = '-600,0 0,0 '
 wait $!
 
 # So does SIGTERM, even while there's always another reading to answer.
