@@ -48,13 +48,15 @@ spec fn pointer_is_still() -> Bool {
 }
 
 pub fn with_fit(approved: Approved) -> Bool {
-  // Each velocity is the approved fit's for the latest reading, or stops the pointer if that was
-  // garbled. Nothing else is printed.
-  claim before move_pointer(velocity) {
+  // Each answer is the approved fit's for the latest reading, or stops the pointer if that was
+  // garbled or the C side crashed. Nothing else is printed but a stop.
+  claim before Session.send(_, velocity) {
     if last reading_in(_, _) returned some(reading) {
-      last old_module.isolated_center(centered) returned position
-        and centered == reading
-        and velocity == approved.response.at(position)
+      if last old_module.isolated_center(centered) returned position {
+        centered == reading and velocity == approved.response.at(position)
+      } else {
+        old_module.isolated_center failed _ and velocity == grid.still
+      }
     } else {
       velocity == grid.still
     }
@@ -78,6 +80,12 @@ pub fn with_old_curve() -> Bool { steer(position => old_module.isolated_curve(po
 fn steer(respond: fn(Position) -> Velocity fails tasks.StopReport) -> Bool {
   // However steering ends, it leaves the pointer still, unless the output itself has failed.
   claim move_pointer failed _ or pointer_is_still()
+
+  // All that's printed is a line's answer, or a stop for a pointer that's moving.
+  claim never uses Stdout except [move_pointer]
+  claim never uses move_pointer except [Session.send, Session.stop]
+  claim never uses Session.send except [Session.answer]
+  claim before Session.stop(stopping) { stopping.stop_due is none or not pointer_is_still() }
 
   var session = Session {}
 
@@ -104,13 +112,38 @@ type Session {
   stop_due: MonotonicTime? = none,  // set while the pointer is moving
 }
 
+spec fn Session.tracks_pointer(self) -> Bool {
+  (@stop_due is none) == (move_pointer failed _ or pointer_is_still())
+}
+
+spec fn split_lines_are_answered() -> Bool {
+  Session.answer.calls.size == Splitter.push.calls.count(call => call.result is some(some(_)))
+}
+
 // Goes on until the input ends or a signal comes.
 fn Session.answer_lines(edit self, respond: fn(Position) -> Velocity fails tasks.StopReport) {
+  claim if old @stop_due is none { @tracks_pointer() }
+
+  // A line counts as whole only if the splitter has just said so.
+  claim before Session.answer(_, line, _) {
+    line is :broken or (last Splitter.push(_, _) returned some(split) and split == line)
+  }
+
+  // Each line is answered once, before any more input is looked at or waited for.
+  claim before Splitter.push(_, _) { split_lines_are_answered() }
+  claim before Stdin.read(_) { split_lines_are_answered() }
+
   var splitter = Splitter()
   loop {
+    invariant if old @stop_due is none { @tracks_pointer() and move_pointer never failed _ }
+    invariant split_lines_are_answered()
+
     time_left = @stop_due.map(due => due - Clock.monotonic()) else forever
     match tasks.limit_waits(time_left, () => Stdin.read(65_536)) {
       :ok(chunk) => for byte in chunk {
+        invariant if old @stop_due is none { @tracks_pointer() and move_pointer never failed _ }
+        invariant split_lines_are_answered()
+
         line = splitter.push(byte) else continue
         if tasks.is_canceled() { return }
         @answer(line, respond)
@@ -132,6 +165,11 @@ fn Session.answer(edit self, line: Line, respond: fn(Position) -> Velocity fails
   claim move_pointer.calls.size == 1
   claim before move_pointer(_) { last reading_in(parsed, _) returned _ and parsed == line }
 
+  // Only a whole, well-formed line moves the pointer.
+  claim before move_pointer(velocity) {
+    velocity == grid.still or last reading_in(_, _) returned some(_)
+  }
+
   @line_number += 1
   if reading_in(line, @line_number) is some(reading) {
     velocity = respond(old_module.isolated_center(reading)) catch crash {
@@ -148,10 +186,16 @@ fn Session.answer(edit self, line: Line, respond: fn(Position) -> Velocity fails
 }
 
 fn Session.stop(edit self) {
-  if @stop_due is not none { @send(grid.still) }
+  claim before move_pointer(velocity) { velocity == grid.still and old @stop_due is not none }
+  claim move_pointer.calls.size <= 1
+
+  if @stop_due.take() is not none { move_pointer(grid.still) }
 }
 
+// Prints a line's answer.
 fn Session.send(edit self, velocity: Velocity) {
+  claim before move_pointer(printed) { printed == velocity }
+
   // Nothing may follow a failed write. If it got as far as "60", a stop would make that "600,0".
   @stop_due = none
   move_pointer(velocity)

@@ -115,3 +115,18 @@ test "steering prints what the model does" (steps: List<Step>) {
   expect with_old_curve() == model_answers(input, true).all(answer => answer is not none)
   expect Stdout.printed == model_output(steps)
 }
+
+test "nothing follows a write that failed, since part of it may have got through" {
+  Stdin.after(0s, "0,128\n255,128\n128,128\n")
+  Stdout.write_unbuffered.answer_next(:done)
+  Stdout.write_unbuffered.answer_next(:failed(:full))
+  expect with_old_curve() fails io.Error { reason: :full, .. }
+  expect Stdout.write_unbuffered.calls.size == 2
+}
+
+test "a signal doesn't wait for the lines that have already been read" {
+  Stdin.after(0s, "0,128\n".repeat(5000))
+  Signals.after(50ms, :term)
+  expect with_old_curve()
+  expect Stdout.printed.size < 5000 and Stdout.printed.last()?.text == stop
+}

@@ -15,12 +15,14 @@ exec 3>&-
 test "$(timeout 20 cat <&4 | tr '\n' ' ')" = '-600,0 0,0 '
 wait $!
 
-# So does SIGTERM, even while there's always another reading to answer.
+# So does SIGTERM, even with endless readings, and a reader that has stalled with its pipe full.
 yes 0,128 | "$PROGRAM" old-curve > velocities &
 exec 4< velocities
 read -r first <&4
 test "$first" = -600,0
+sleep 1
 kill -TERM $!
+sleep 6  # Longer than the 5 s that a cleanup usually gets.
 test "$(timeout 20 tail -n 1 <&4)" = 0,0
 exit_code=0
 wait $! || exit_code=$?
