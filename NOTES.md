@@ -1,34 +1,7 @@
 # Notes
 
 ## Open questions
-- **What if a locked direction is faster than the top speed?** SPEC.md asks for exactly the old
-  output there, and for nothing above the top speed. Both can't hold, so the fit is refused, and
-  the message gives the lowest top speed that would do. The whole direction counts, even the part
-  beyond the user's reach, since a spasm can get there.
-- **Who chooses the resting zone?** The user can give it. If they don't, it's drawn around the
-  resting samples, and they choose it by approving the map.
-- **What does approval do?** SPEC.md doesn't say. Here, a fit can't steer until it's approved.
-  `old-curve` needs no approval, since it's the old module alone.
-- **Once a fit is approved, what's "the old output"?** Today it's always the C module's, for locks
-  and for the map, and both say so. So locking a direction that feels right in an approved fit takes
-  it back to the old curve. The alternative is to lock and compare with the approved fit.
-- **Should a change to the centering need a new approval?** Today it doesn't. The map and its code
-  are about positions, and not about which readings lead to each. So if the C side's center were
-  moved to 140, an approved fit would drift with the stick let go, and only the tests would object.
-  Putting the centering in the code would have everyone approve once more.
-- **Should a full push that veers still get the top speed?** Today only a straight one is sure to,
-  since speeds ease toward the neighbor's. A user whose push left is 18 degrees toward a locked
-  up-left gets 214 of their 600. Easing only near the border would help, but be more abrupt there.
-- **Should every push outside the resting zone move the pointer?** Beside a lock, with a zone of
-  under two steps, up to eight positions stay still, as they did with the old curve. Moving them
-  would have those fits approved again.
-- **Should directions start from where the hand rests?** Today they start from the center. From a
-  rest 12 steps to the right, a push up goes up-right, and a short push left counts as a sample for
-  the right, inside the zone. Starting from the rest would leave locks and tables with unlike wedges.
-- **What should happen when the readings stop?** Today nothing is printed, so the last velocity
-  stands. A last line needs no newline, so `128,128` that's cut off at `128,12` is a full push up,
-  and a line that never ends is held in memory unanswered. `steer` could instead print `0,0` after a
-  silence or at the end, and treat an unfinished or overlong line as garbled.
+None.
 
 ## Rules that must always hold
 1. While the stick is inside my resting zone, the pointer doesn't move.
@@ -37,10 +10,20 @@
 4. When I let go of the stick the pointer stops, and a fitted direction never sends it backward.
 5. The map shows every position that changes, and calls none unchanged that isn't.
 6. Nothing steers my pointer but a fit whose map I approved.
+7. When my readings stop, or steering ends, the last velocity printed is `0,0`, if any was printed.
+8. Only a whole, well-formed line ever moves my pointer.
+9. Every line gets exactly one answer, in order. The only other thing ever printed is a `0,0` that
+   stops a moving pointer.
+10. The centering never changes. The approval doesn't cover it.
 
 ## Other rules that a user would notice
-- Directions are measured from the stick's center, as in the old module, even if the hand rests
-  off-center. The resting zone is a box that always holds the center, and its edge is inside it.
+- Directions start from the stick's center, as in the old module, even if the hand rests off-center.
+- The resting zone is drawn from the samples unless it's given. It's a box that always holds the
+  center, and its edge is inside it.
+- A lock that's faster than the top speed is refused, and the message gives the lowest top speed
+  that would do. The whole direction counts, even the part beyond the user's reach.
+- Locks and the map go by the old curve, and not by an earlier fit.
+- A fit steers only once it's approved. `old-curve` needs no approval.
 - A direction's reach is the median of its samples' distances beyond the resting zone, or the
   shorter of two middles. Its table gets to the top speed there, and stays at it.
 - A direction with no reaching samples takes the mean of the nearest measured one on each side, and
@@ -50,9 +33,9 @@
   even if it's locked. It's also refused with no resting samples, or no reaching ones off the center.
 - Every resting sample counts toward the default zone, spasms included. If that zone would meet the
   rim, the fit is refused. A chosen zone that leaves samples out gets a warning.
-- Away from the middle of an unlocked direction, its speed eases toward its neighbor's. So beside a
-  slower neighbor, a full push is below the top speed. Beside a locked one, a push that's outside the
-  resting zone but too small to move the old curve may still do nothing.
+- Only a straight push is sure of the top speed. Away from the middle of an unlocked direction, its
+  speed eases toward its neighbor's.
+- Beside a lock, a push too small to move the old curve may stay still, even outside the resting zone.
 - The top speed is from 2 to 32,767, and limits the length of the velocity, not each axis.
 - The approval code is only on the map, and may be typed in either case.
 - `fit` writes proposal.json and map.html, and `approve` writes approved.json. A new fit leaves the
@@ -60,3 +43,12 @@
 - If approved.json or the old curve changes what any position does, `steer` refuses to start.
 - A garbled line is answered with `0,0` and then reported. Steering goes on once standard error has
   taken the message.
+- A carriage return counts toward a line's 100 bytes. So does a byte-order mark, which is allowed
+  only at the start of the input.
+- The half second of silence starts once the latest answer has been written.
+- At a signal or a failed read, input that hasn't been answered yet is dropped, and isn't reported
+  as garbled. A failed read exits with 2.
+- SIGHUP and SIGQUIT stop the pointer as Ctrl-C and SIGTERM do. The program then ends by the signal.
+  It waits as long as it takes for the last `0,0` to be written, unless a second Ctrl-C kills it.
+- If the C side crashes on a reading, that line gets `0,0`, and steering ends with exit code 101.
+- Nothing is printed after a failed write, since part of its line may have got through.

@@ -18,7 +18,8 @@ Open sam/map.html in a browser. If it looks right, approve it with the code at i
     printf '144,132\n80,128\n176,128\n' | out/joyfit steer sam
 
 That prints `0,0` for a hand at rest, `-600,0` for a short push left, and `108,0` for the same push
-to the right, as before. `out/joyfit old-curve` steers with the old module alone, for comparison.
+to the right, as before. A last `0,0` stops the pointer, since the input has ended.
+`out/joyfit old-curve` steers with the old module alone, for comparison.
 
 ## Your own samples
 A folder needs two CSV files with the columns `x,y`. Readings are from 0 to 255, and 128 is the
@@ -34,10 +35,24 @@ center. As on a screen, y grows downward.
 | `--lock DIRECTION` | A direction that keeps the old curve, such as `up` or `down-left`. Repeat it for more. The old curve goes up to 600, so a lock needs a top speed of about that. |
 | `--resting-zone LEFT RIGHT UP DOWN` | How far the resting zone extends, from 0 to 30 steps of four counts. By default it's one step beyond the resting samples. |
 
-`steer` answers each line `X,Y` with a velocity in pixels a second. Reading the device and moving
-the real pointer are left to the programs on either side of it. Nothing is printed when readings
-stop or `steer` ends, so the program that moves the pointer has to stop it then. The exit code is 1
-for a refusal or a garbled reading, and 2 for a bad option or a file that can't be used.
+## Steering
+`steer` and `old-curve` answer each line `X,Y` with a velocity in pixels a second. Reading the device
+and moving the real pointer are left to the programs on either side.
+
+**The sender must end each reading with a newline, and must keep repeating it while the stick is
+held still,** well within every half second. A carriage return before the newline is fine.
+
+- If the pointer is moving, one `0,0` stops it after half a second with no whole line. The next
+  reading steers as usual.
+- It's also stopped when the input ends or can't be read, and on Ctrl-C or SIGTERM.
+- A garbled line gets `0,0` and a message, and steering goes on. A last line with no newline is
+  garbled, and so is a line with more than 100 bytes before its newline, as soon as it's too long.
+
+**A killed program can't stop the pointer,** as after `kill -9` or a second Ctrl-C, and nor can one
+whose output fails. So the program that moves the pointer should stop it when its own input ends.
+
+The exit code is 1 for a refusal or a garbled reading, and 2 for a bad option, or a file or input
+that can't be used.
 
 ## What's proved
 **The pointer,** for any tables, and whatever velocities the old curve gives:
@@ -81,16 +96,24 @@ position's old velocity, and the code's lookups are proved to agree with them.
 that nothing gets around that check.
 - Only `approve` saves approved.json. It saves just the proposal, and only if the code that was
   typed is that proposal's.
-- `steer` runs only the fit in approved.json, and only if that fit still has the saved code. All
-  that it prints to standard output is that fit's velocity for the latest reading, or `0,0` after
-  a garbled one.
-- Each line that's read gets one answer. It's a reading exactly when it's two whole numbers from 0
-  to 255, x and then y, with a comma between them.
-- `steer` stops the pointer before it reports a garbled line.
+- `steer` runs only the fit in approved.json, and only if that fit still has the saved code. It
+  answers a reading with that fit's velocity, or with `0,0` if the C side crashed.
 - The code is a hash of a listing that changes whenever any position's old or new velocity does.
 
 The code is only 32 bits of SHA-256, so two fits share one about once in four billion. It guards
 against mix-ups, and not against someone who can edit the folder and work out a code.
+
+**Steering,** by either command.
+- When the steering loop returns or fails, the last velocity printed is `0,0`, if any was printed,
+  unless a write failed. That a signal or the end of the input ends the loop is only tested.
+- Only a whole line that's a reading moves the pointer. A line is whole exactly when its newline
+  comes after at most 100 bytes. It's a reading exactly when it's two whole numbers from 0 to 255,
+  x and then y, with a comma between them.
+- A line is split off at its newline or its 101st byte, and no more of it than that is kept. It gets
+  one answer before any later input is looked at. Answering a last line with no newline is only tested.
+- The only other thing printed is a `0,0` that stops a moving pointer. That one comes after half a
+  second of silence, and no sooner, is only tested.
+- `steer` stops the pointer before it reports a garbled line.
 
 ## What's only tested or checked
 The C code isn't proved, and nor is its glue. It runs in a sandbox, and the range of its answers is
@@ -104,3 +127,6 @@ Tests read the map back from its HTML. They check its marks for generated zones,
 and compare each square of the example's map with what `steer` and `old-curve` print. No test shows
 the page in a browser. A script checks the spec's three rules on all 65,536 raw readings, through
 the built program, and works out the approval code from what that printed.
+
+Steering's output and its timing are compared with a plain model, on generated lines, parts of lines
+and pauses. Scripts send the built program a silence, a SIGTERM and a line of 200 MB.
