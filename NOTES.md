@@ -30,12 +30,14 @@ None.
   is marked as estimated.
 - A reach, measured or estimated, stops at the rim along the middle of its direction.
 - A fit is refused if half or more of a direction's reaching samples are inside the resting zone,
-  even if it's locked. It's also refused with no resting samples, or no reaching ones off the center.
+  even if it's locked. It's also refused with no resting samples, or no reaching ones off the
+  center.
 - Every resting sample counts toward the default zone, spasms included. If that zone would meet the
   rim, the fit is refused. A chosen zone that leaves samples out gets a warning.
 - Only a straight push is sure of the top speed. Away from the middle of an unlocked direction, its
   speed eases toward its neighbor's.
-- Beside a lock, a push too small to move the old curve may stay still, even outside the resting zone.
+- Beside a lock, a push too small to move the old curve may stay still, even outside the resting
+  zone.
 - The top speed is from 2 to 32,767, and limits the length of the velocity, not each axis.
 - The approval code is only on the map, and may be typed in either case.
 - `fit` writes proposal.json and map.html, and `approve` writes approved.json. A new fit leaves the

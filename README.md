@@ -36,8 +36,8 @@ center. As on a screen, y grows downward.
 | `--resting-zone LEFT RIGHT UP DOWN` | How far the resting zone extends, from 0 to 30 steps of four counts. By default it's one step beyond the resting samples. |
 
 ## Steering
-`steer` and `old-curve` answer each line `X,Y` with a velocity in pixels a second. Reading the device
-and moving the real pointer are left to the programs on either side.
+`steer` and `old-curve` answer each line `X,Y` with a velocity in pixels a second. Reading the
+device and moving the real pointer are left to the programs on either side.
 
 **The sender must end each reading with a newline, and must keep repeating it while the stick is
 held still,** well within every half second. A carriage return before the newline is fine.
@@ -110,7 +110,8 @@ against mix-ups, and not against someone who can edit the folder and work out a 
   comes after at most 100 bytes. It's a reading exactly when it's two whole numbers from 0 to 255,
   x and then y, with a comma between them.
 - A line is split off at its newline or its 101st byte, and no more of it than that is kept. It gets
-  one answer before any later input is looked at. Answering a last line with no newline is only tested.
+  one answer before any later input is looked at. That every byte read is looked at, and that a last
+  line with no newline is answered, are only tested.
 - The only other thing printed is a `0,0` that stops a moving pointer. That one comes after half a
   second of silence, and no sooner, is only tested.
 - `steer` stops the pointer before it reports a garbled line.

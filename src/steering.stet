@@ -124,9 +124,13 @@ spec fn split_lines_are_answered() -> Bool {
 fn Session.answer_lines(edit self, respond: fn(Position) -> Velocity fails tasks.StopReport) {
   claim if old @stop_due is none { @tracks_pointer() }
 
-  // A line counts as whole only if the splitter has just said so.
+  // Until the input ends, the line that's answered is the one that was just split off.
   claim before Session.answer(_, line, _) {
-    line is :broken or (last Splitter.push(_, _) returned some(split) and split == line)
+    if last Stdin.read returned :closed {
+      line is :broken
+    } else {
+      last Splitter.push(_, _) returned some(split) and split == line
+    }
   }
 
   // Each line is answered once, before any more input is looked at or waited for.
