@@ -5,9 +5,11 @@ None.
 
 ## Rules that must always hold
 1. While the stick is inside my resting zone, the pointer doesn't move.
-2. Outside that zone, a direction that I've locked moves the pointer exactly as it used to.
+2. Outside that zone, whatever the map shows in a direction that I've locked moves the pointer
+   exactly as it used to.
 3. The pointer never goes faster than my top speed, diagonals included.
-4. When I let go of the stick the pointer stops, and a fitted direction never sends it backward.
+4. When I let go of the stick the pointer stops. Outside my zone and my locks, it goes the way that
+   I push, but for rounding, and never against it. With `--from-rest`, that's from my rest point.
 5. The map shows every position that changes, and calls none unchanged that isn't.
 6. Nothing steers my pointer but a fit whose map I approved.
 7. When my readings stop, or steering ends, the last velocity printed is `0,0`, if any was printed.
@@ -15,9 +17,18 @@ None.
 9. Every line gets exactly one answer, in order. The only other thing ever printed is a `0,0` that
    stops a moving pointer.
 10. The centering never changes. The approval doesn't cover it.
+11. If my rest point is the center, `--from-rest` changes no velocity.
 
 ## Other rules that a user would notice
-- Directions start from the stick's center, as in the old module, even if the hand rests off-center.
+- Directions start from the stick's center, as in the old module, or with `--from-rest` from the
+  rest point. They decide a sample's direction, what a lock keeps, the middles and the easing. A
+  middle runs from that start until x or y meets the rim.
+- The rest point is the median x and the median y of the resting samples. Of two middles it takes
+  the smaller number, so -3 and not -2.
+- A given zone that leaves out the rest point is refused before any reach is measured. A saved rest
+  point outside its zone makes the file unusable.
+- A position counts as turned if its old and new velocities both move the pointer, and are more than
+  22.5 degrees apart. Only a fit with `--from-rest` shows that count, its rest point and its aim.
 - The resting zone is drawn from the samples unless it's given. It's a box that always holds the
   center, and its edge is inside it.
 - A lock that's faster than the top speed is refused, and the message gives the lowest top speed
@@ -30,8 +41,8 @@ None.
   is marked as estimated.
 - A reach, measured or estimated, stops at the rim along the middle of its direction.
 - A fit is refused if half or more of a direction's reaching samples are inside the resting zone,
-  even if it's locked. It's also refused with no resting samples, or no reaching ones off the
-  center.
+  even if it's locked. It's also refused with no resting samples, or no reaching ones away from
+  where the directions start.
 - Every resting sample counts toward the default zone, spasms included. If that zone would meet the
   rim, the fit is refused. A chosen zone that leaves samples out gets a warning.
 - Only a straight push is sure of the top speed. Away from the middle of an unlocked direction, its
