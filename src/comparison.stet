@@ -10,7 +10,7 @@ pub table Change | label: Str {
   slower         | "slower"
   stopped        | "now still"
   started        | "now moving"
-  turned         | "the same speed, slightly turned"
+  turned         | "the same speed, turned"
 }
 
 pub data Cell { position: Position, before: Velocity, after: Velocity }

@@ -13,3 +13,4 @@ expect change((-3, 4), (-2, 4)) == :slower
 expect change((3, 4), (0, 0)) == :stopped
 expect change((0, 0), (0, 1)) == :started
 expect change((3, 4), (4, 3)) == :turned
+expect change((3, 4), (-4, 3)).label == "the same speed, turned"

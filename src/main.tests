@@ -221,7 +221,7 @@ fn words_for(before: (Int, Int), after: (Int, Int)) -> Str {
   if before == after { return "exactly as before" }
   if after == (0, 0) { return "now still" }
   if before == (0, 0) { return "now moving" }
-  if speed_of(after) == speed_of(before) { return "the same speed, slightly turned" }
+  if speed_of(after) == speed_of(before) { return "the same speed, turned" }
   if speed_of(after) > speed_of(before) { "faster" } else { "slower" }
 }
 
