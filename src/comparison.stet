@@ -48,7 +48,7 @@ pub fn compare(response: Response) -> List<Cell> {
 // reach.
 pub spec fn is_at_reach(position: Position, zone: Zone, direction: Direction, reach: Int) -> Bool {
   steps = max(position.x.abs(), position.y.abs())
-  direction.holds(position)
+  direction.holds(position.offset_from(grid.center))
     and direction.side_of(position.x, position.y) == 0
     and zone.push(position) >= reach
     and every fewer in 1..steps {

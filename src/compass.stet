@@ -1,5 +1,6 @@
-// The eight directions. Each is a wedge of 45 degrees that starts at the stick's center.
-import ./grid { Position }
+// The eight directions. Each is a wedge of 45 degrees that starts at an origin, which is the
+// stick's center or the user's rest point. Offsets here are from that origin.
+import ./grid { Offset }
 
 // They're in clockwise order, and (x, y) points along the middle of each wedge.
 pub table Direction | label: Str   | x: Int | y: Int {
@@ -18,24 +19,24 @@ pub fn Direction.turned(self, eighths: Int) -> Direction {
   Direction.all[(Int(self) + eighths).floor_mod(8)]
 }
 
-// Whether a position is less than 22.5 degrees from the direction. The tangent of that angle is
+// Whether an offset is less than 22.5 degrees from the direction. The tangent of that angle is
 // the square root of 2, less 1.
-pub spec fn Direction.holds(self, position: Position) -> Bool {
-  along = @x * position.x + @y * position.y
-  across = (@x * position.y - @y * position.x).abs()
+pub spec fn Direction.holds(self, offset: Offset) -> Bool {
+  along = @x * offset.x + @y * offset.y
+  across = (@x * offset.y - @y * offset.x).abs()
   along > 0 and (along + across) * (along + across) < 2 * along * along
 }
 
-// Only the center has no direction.
-pub fn direction_of(position: Position) -> Direction? {
-  claim every direction: Direction { (result == direction) == direction.holds(position) }
-  claim (result is none) == (position.x == 0 and position.y == 0)
+// Only the origin has no direction.
+pub fn direction_of(offset: Offset) -> Direction? {
+  claim every direction: Direction { (result == direction) == direction.holds(offset) }
+  claim (result is none) == (offset.x == 0 and offset.y == 0)
 
-  // 29/70 is so near the tangent of 22.5 degrees that no position falls between them.
-  width = position.x.abs()
-  height = position.y.abs()
-  x = if 70 * width < 29 * height { 0 } else { position.x.sign() }
-  y = if 70 * height < 29 * width { 0 } else { position.y.sign() }
+  // 29/70 is so near the tangent of 22.5 degrees that no offset falls between them.
+  width = offset.x.abs()
+  height = offset.y.abs()
+  x = if 70 * width < 29 * height { 0 } else { offset.x.sign() }
+  y = if 70 * height < 29 * width { 0 } else { offset.y.sign() }
   direction_by_signs(x, y)
 }
 
@@ -55,29 +56,27 @@ table direction_by_signs(x: Int, y: Int) -> Direction? {
 // else 0.
 pub spec fn Direction.side_of(self, x: Int, y: Int) -> Int { (@x * y - @y * x).sign() }
 
-// Whether `other` is the next direction on the side where a position is. For a position in the
+// Whether `other` is the next direction on the side where an offset is. For an offset in the
 // middle of this direction, it's this one.
-pub spec fn Direction.leans_toward(self, other: Direction, position: Position) -> Bool {
-  @x * other.x + @y * other.y > 0 and @side_of(other.x, other.y) == @side_of(position.x, position.y)
+pub spec fn Direction.leans_toward(self, other: Direction, offset: Offset) -> Bool {
+  @x * other.x + @y * other.y > 0 and @side_of(other.x, other.y) == @side_of(offset.x, offset.y)
 }
 
-// The direction that a position leans toward from the middle of its own, and how far: 0 percent in
+// The direction that an offset leans toward from the middle of its own, and how far: 0 percent in
 // the middle, and nearly 100 at their border.
 pub data Lean { toward: Direction, percent: Int } where 0 <= percent <= 100
 
-pub fn lean_of(position: Position) -> Lean {
-  require position.x != 0 or position.y != 0
+pub fn lean_of(offset: Offset) -> Lean {
+  require offset.x != 0 or offset.y != 0
   claim every own: Direction {
     every other: Direction {
-      if own.holds(position) {
-        (result.toward == other) == own.leans_toward(other, position)
-      }
+      if own.holds(offset) { (result.toward == other) == own.leans_toward(other, offset) }
     }
   }
 
-  direction = direction_of(position) else panic("only the center has no direction")
-  along = direction.x * position.x + direction.y * position.y
-  clockwise = direction.x * position.y - direction.y * position.x
+  direction = direction_of(offset) else panic("only the origin has no direction")
+  along = direction.x * offset.x + direction.y * offset.y
+  clockwise = direction.x * offset.y - direction.y * offset.x
 
   // At the border, clockwise / along is 100 / 241.4.
   Lean { toward: direction.turned(clockwise.sign()), percent: 241 * clockwise.abs() / along }

@@ -1,24 +1,24 @@
-import ./grid
-
-expect direction_of(Position { x: 0, y: 0 }) is none
-expect direction_of(Position { x: 0, y: -1 }) == :up
-expect direction_of(Position { x: 29, y: 12 }) == :right
-expect direction_of(Position { x: 12, y: 5 }) == :down_right
+expect direction_of(Offset { x: 0, y: 0 }) is none
+expect direction_of(Offset { x: 0, y: -1 }) == :up
+expect direction_of(Offset { x: 29, y: 12 }) == :right
+expect direction_of(Offset { x: 12, y: 5 }) == :down_right
 
 expect Direction.up.turned(-1) == :up_left
 expect Direction.left.turned(3) == :up_right
 
-test "every position has the direction that a protractor gives" {
+test "every offset has the direction that a protractor gives" {
   clockwise = ["up", "up-right", "right", "down-right", "down", "down-left", "left", "up-left"]
-  for position in grid.all_positions() {
-    if position == Position { x: 0, y: 0 } { continue }
-    bearing = F64(position.x).atan2(F64(-position.y)).to_degrees()
-    eighths = (bearing / 45.0).round().to_int() else panic("a bearing is finite")
-    expect direction_of(position)?.label == clockwise[eighths.floor_mod(8)]
+  for y in -62..=62 {
+    for x in -62..=62 {
+      if x == 0 and y == 0 { continue }
+      bearing = F64(x).atan2(F64(-y)).to_degrees()
+      eighths = (bearing / 45.0).round().to_int() else panic("a bearing is finite")
+      expect direction_of(Offset { x, y })?.label == clockwise[eighths.floor_mod(8)]
+    }
   }
 }
 
-expect lean_of(Position { x: 9, y: 0 }) == Lean { toward: :right, percent: 0 }
-expect lean_of(Position { x: 20, y: -4 }) == Lean { toward: :up_right, percent: 48 }
-expect lean_of(Position { x: 29, y: 12 }) == Lean { toward: :down_right, percent: 99 }
-expect lean_of(Position { x: 12, y: 5 }) == Lean { toward: :right, percent: 99 }
+expect lean_of(Offset { x: 9, y: 0 }) == Lean { toward: :right, percent: 0 }
+expect lean_of(Offset { x: 20, y: -4 }) == Lean { toward: :up_right, percent: 48 }
+expect lean_of(Offset { x: 29, y: 12 }) == Lean { toward: :down_right, percent: 99 }
+expect lean_of(Offset { x: 12, y: 5 }) == Lean { toward: :right, percent: 99 }

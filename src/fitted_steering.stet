@@ -17,12 +17,13 @@ pub proof fn reach_gives_top_speed(
   require fitting.fit(samples, choices) returns made and made == fit
   require fitted.profile == fit.profile
 
+  spec aim = fit.profile.aim(position)
   claim every measured in fit.reaches {
     if not choices.locked.has(measured.direction)
-        and measured.direction.holds(position)
-        and measured.direction.side_of(position.x, position.y) == 0
+        and measured.direction.holds(aim)
+        and measured.direction.side_of(aim.x, aim.y) == 0
         and fit.profile.zone.push(position) >= measured.reach {
-      response.goes_at(fitted.at(position), position, choices.top_speed)
+      response.goes_at(fitted.at(position), aim, choices.top_speed)
     }
   }
 }
@@ -41,11 +42,12 @@ pub proof fn rim_gives_top_speed(
   require not choices.locked.has(direction)
   require position.x == 31 * direction.x, position.y == 31 * direction.y
 
-  claim response.goes_at(fitted.at(position), position, choices.top_speed)
+  spec aim = fit.profile.aim(position)
+  claim response.goes_at(fitted.at(position), aim, choices.top_speed)
 
   measured = fit.reaches[Int(direction)]
   prove measured.direction == direction
-  prove direction.holds(position) and direction.side_of(position.x, position.y) == 0
+  prove direction.holds(aim) and direction.side_of(aim.x, aim.y) == 0
   prove fit.profile.zone.push(position) >= measured.reach
   reach_gives_top_speed(samples, choices, fit, fitted, position)
 }
@@ -63,7 +65,8 @@ pub proof fn a_push_moves_the_pointer(
 ) {
   require fitting.fit(samples, choices) returns made and made == fit
   require fitted.profile == fit.profile
-  require own.holds(position), own.leans_toward(neighbor, position)
+  require own.holds(fit.profile.aim(position))
+  require own.leans_toward(neighbor, fit.profile.aim(position))
   require not fit.profile.zone.holds(position), not choices.locked.has(own)
 
   claim fitted.at(position) != grid.still
@@ -76,6 +79,8 @@ pub proof fn a_push_moves_the_pointer(
 
   // Rounding each axis toward zero doesn't lose a speed of 2 or more, even on a diagonal.
   prove every speed: Speed {
-    if speed >= 2 { not response.goes_at(grid.still, position, speed) }
+    if speed >= 2 {
+      not response.goes_at(grid.still, fit.profile.aim(position), speed)
+    }
   }
 }

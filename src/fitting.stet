@@ -22,7 +22,9 @@ pub data DirectionReach { direction: Direction, reach: Reach, sample_count: Int 
 
 // How far beyond the zone each of a direction's samples is.
 spec fn pushes_toward(direction: Direction, reaching: [Position], zone: Zone) -> [Int] {
-  reaching.filter(sample => direction.holds(sample)).map(sample => Int(zone.push(sample)))
+  reaching
+    .filter(sample => direction.holds(sample.offset_from(grid.center)))
+    .map(sample => Int(zone.push(sample)))
 }
 
 // Fewer than half of the pushes fall short of it, and at least half go no farther.
@@ -186,7 +188,7 @@ fn measure_reach(direction: Direction, reaching: [Position], zone: Zone) -> Dire
   }
 
   pushes = reaching
-    .filter(sample => compass.direction_of(sample) == direction)
+    .filter(sample => compass.direction_of(sample.offset_from(grid.center)) == direction)
     .map(sample => Int(zone.push(sample)))
 
   prove pushes == wanted
@@ -200,7 +202,7 @@ fn measure_reach(direction: Direction, reaching: [Position], zone: Zone) -> Dire
 // middle, or a neighbor's, can be farther, and a table fitted to that would never get to its top.
 fn room_toward(direction: Direction, zone: Zone) -> Reach {
   claim every position: Position {
-    if direction.holds(position)
+    if direction.holds(position.offset_from(grid.center))
         and direction.side_of(position.x, position.y) == 0
         and max(position.x.abs(), position.y.abs()) == 31 {
       result == zone.push(position)

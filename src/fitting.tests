@@ -112,7 +112,8 @@ test "the three rules hold at every position, whichever directions are locked" {
       expect F64(velocity.x).hypot(F64(velocity.y)) <= F64(top_speed)
       if -1 <= position.x <= 6 and 0 <= position.y <= 4 {
         expect velocity == grid.still
-      } else if compass.direction_of(position) is some(direction) and locked.has(direction) {
+      } else if compass.direction_of(position.offset_from(grid.center)) is some(direction)
+          and locked.has(direction) {
         expect velocity == old_field.at(position)
       }
     }

@@ -12,6 +12,18 @@ pub const rim = 31
 pub type Coordinate = Int where -rim <= it <= rim
 pub data Position { x: Coordinate, y: Coordinate }
 
+pub const center = Position { x: 0, y: 0 }
+
+// The steps from one position to another.
+pub type Span = Int where -2 * rim <= it <= 2 * rim
+pub data Offset { x: Span, y: Span }
+
+pub fn Position.offset_from(self, origin: Position) -> Offset {
+  claim origin.x + result.x == @x and origin.y + result.y == @y
+
+  Offset { x: @x - origin.x, y: @y - origin.y }
+}
+
 // In pixels a second.
 pub data Velocity { x: i16, y: i16 }
 

@@ -399,6 +399,26 @@ test "a proposal that was edited after its map was drawn can't be approved" with
   })
 }
 
+test "a saved rest point outside its zone makes the file unusable" with scenarios {
+  with_tool(() => {
+    approve = "approve sam {code_from(fit_sam)}"
+    expect run_command(approve).exit_code == 0
+    for (file, command) in [("proposal.json", approve), ("approved.json", "steer sam")] {
+      saved = file_text("sam/{file}")
+      expect not saved.contains("rest_point")
+
+      // The zone ends 4 steps to the right. On its edge, the file is only one that wasn't approved.
+      for (x, exit_code) in [(4, 1), (5, 2)] {
+        rest_point = `"rest_point":{"y":0,"x":` + "{x}" + `},`
+        write_file("sam/{file}", saved.replace(`"zone"`, rest_point + `"zone"`))
+        outcome = run_command(command, input: readings)
+        expect outcome.exit_code == exit_code and outcome.stdout == ""
+        expect outcome.stderr.contains("rest point") == (exit_code == 2)
+      }
+    }
+  })
+}
+
 test "a garbled line stops an approved fit's pointer too, and steering goes on" with scenarios {
   with_tool(() => {
     approve_fit(fit_sam)

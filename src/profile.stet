@@ -1,6 +1,7 @@
 // What takes the old curve's place: the user's choices, and a table for each unlocked direction.
 import json { Json }
 import ./compass { Direction }
+import ./grid { Offset, Position }
 import ./resting_zone { Zone }
 
 // In pixels a second. The old module's velocities have 16 bits.
@@ -16,9 +17,16 @@ pub type Table = List<Speed> where it.size == resting_zone.max_push + 1
 
 pub type Curve = locked | fitted(Table)
 
-// `curves` is in the order of Direction.all.
-pub data Profile { zone: Zone, top_speed: TopSpeed, curves: List<Curve> }
-  where curves.size == 8, curves.all(curve => curve.stays_within(top_speed))
+// `curves` is in the order of Direction.all. Only a fit with --from-rest has a rest point.
+pub data Profile {
+  zone: Zone,
+  top_speed: TopSpeed,
+  curves: List<Curve>,
+  rest_point: Position? = none,
+}
+  where curves.size == 8,
+    curves.all(curve => curve.stays_within(top_speed)),
+    zone.contains(rest_point else grid.center), "the rest point is outside the resting zone"
 
 pub Profile is Json { is_saved = true }
 
@@ -27,6 +35,21 @@ fn Curve.stays_within(self, top_speed: Int) -> Bool {
     :locked => true
     :fitted(speeds) => speeds.all(speed => speed <= top_speed)
   }
+}
+
+// Where the directions start.
+pub fn Profile.origin(self) -> Position {
+  claim if @rest_point is some(rest) { result == rest } else { result.x == 0 and result.y == 0 }
+  claim @zone.holds(result)
+
+  @rest_point else grid.center
+}
+
+// The way that the stick is pushed when it's at a position.
+pub fn Profile.aim(self, position: Position) -> Offset {
+  claim result.x == position.x - @origin().x and result.y == position.y - @origin().y
+
+  position.offset_from(@origin())
 }
 
 // The curve that's listed in a direction's place. Claims use this and `locks`, and not the two

@@ -1,6 +1,6 @@
 // The new response: how the pointer moves at each position of the stick.
 import ./compass { Direction }
-import ./grid { Field, Position, Velocity }
+import ./grid { Field, Offset, Position, Velocity }
 import ./profile { Profile, Speed, Table }
 
 pub type Response { pub readonly profile: Profile, pub readonly old_field: Field }
@@ -8,21 +8,21 @@ pub type Response { pub readonly profile: Profile, pub readonly old_field: Field
 
 // Whether a position is outside the resting zone, and in a locked direction.
 spec fn is_kept(profile: Profile, position: Position) -> Bool {
-  not profile.zone.holds(position)
-    and any direction: Direction { direction.holds(position) and profile.locks(direction) }
+  not profile.zone.holds(position) and any direction: Direction {
+    direction.holds(profile.aim(position)) and profile.locks(direction)
+  }
 }
 
 spec fn is_within(velocity: Velocity, speed: Int) -> Bool {
   velocity.x * velocity.x + velocity.y * velocity.y <= speed * speed
 }
 
-// Whether a velocity points the way that the stick does, at this speed, with each axis rounded
-// toward zero.
-pub spec fn goes_at(velocity: Velocity, position: Position, speed: Int) -> Bool {
-  velocity.x * position.x >= 0
-    and velocity.y * position.y >= 0
-    and is_share(Int(velocity.x).abs(), speed, position.x, position.y)
-    and is_share(Int(velocity.y).abs(), speed, position.y, position.x)
+// Whether a velocity points along an aim, at this speed, with each axis rounded toward zero.
+pub spec fn goes_at(velocity: Velocity, aim: Offset, speed: Int) -> Bool {
+  velocity.x * aim.x >= 0
+    and velocity.y * aim.y >= 0
+    and is_share(Int(velocity.x).abs(), speed, aim.x, aim.y)
+    and is_share(Int(velocity.y).abs(), speed, aim.y, aim.x)
 }
 
 // Whether `share` is speed * along / length, rounded down. Both sides are squared.
@@ -44,9 +44,10 @@ pub spec fn Response.speed_asked(self, direction: Direction, position: Position)
 // Whether a speed is between those that a position's direction and its neighbor ask for. In the
 // middle of a direction, those are the same.
 pub spec fn Response.is_eased(self, speed: Int, position: Position) -> Bool {
+  aim = @profile.aim(position)
   every own: Direction {
     every other: Direction {
-      if own.holds(position) and own.leans_toward(other, position) {
+      if own.holds(aim) and own.leans_toward(other, aim) {
         one = @speed_asked(own, position)
         another = @speed_asked(other, position)
         min(one, another) <= speed <= max(one, another)
@@ -68,7 +69,7 @@ spec fn conflicts_at(profile: Profile, old_field: Field, position: Position) -> 
 pub data LockTooFast { direction: Direction, speed: Int }
 
 spec fn LockTooFast.is_at(self, profile: Profile, old_field: Field, position: Position) -> Bool {
-  @direction.holds(position)
+  @direction.holds(profile.aim(position))
     and conflicts_at(profile, old_field, position)
     and old_field.listed(position).speed() == @speed
 }
@@ -104,7 +105,7 @@ pub fn Response.new(take profile: Profile, take old_field: Field) -> Response {
       }
     }
 
-    direction = compass.direction_of(position) else continue
+    direction = compass.direction_of(profile.aim(position)) else continue
     if profile.zone.contains(position) or not profile.is_locked(direction) { continue }
     speed = old_field.at(position).speed()
     if speed > (worst?.speed else profile.top_speed) {
@@ -124,10 +125,10 @@ pub fn Response.at(self, position: Position) -> Velocity {
   // Outside it, locked directions give exactly the old output.
   claim if is_kept(@profile, position) { result == @old_field.listed(position) }
 
-  // The other directions follow the stick, at the speeds in their tables.
+  // The other directions follow the push from the origin, at the speeds in their tables.
   claim if not @profile.zone.holds(position) and not is_kept(@profile, position) {
     any speed: Speed {
-      goes_at(result, position, speed) and @is_eased(speed, position)
+      goes_at(result, @profile.aim(position), speed) and @is_eased(speed, position)
     }
   }
 
@@ -137,18 +138,20 @@ pub fn Response.at(self, position: Position) -> Velocity {
   // Whatever the zone is, letting go of the stick stops the pointer.
   claim if position.x == 0 and position.y == 0 { result.x == 0 and result.y == 0 }
 
-  // Whatever the tables hold, they never send the pointer against the stick.
+  // Whatever the tables hold, they never send the pointer against the push.
   claim if not is_kept(@profile, position) {
-    result.x * position.x >= 0 and result.y * position.y >= 0
+    result.x * (position.x - (@profile.rest_point?.x else 0)) >= 0
+      and result.y * (position.y - (@profile.rest_point?.y else 0)) >= 0
   }
 
   claim never panics
 
   if @profile.zone.contains(position) { return grid.still }
-  direction = compass.direction_of(position) else panic("every zone holds the center")
+  aim = @profile.aim(position)
+  direction = compass.direction_of(aim) else panic("the zone holds the origin")
   match @profile.curve(direction) {
     :locked => @old_field.at(position)
-    :fitted(speeds) => velocity_toward(position, @blended_speed(speeds, position))
+    :fitted(speeds) => velocity_toward(aim, @blended_speed(speeds, position))
   }
 }
 
@@ -156,16 +159,16 @@ pub fn Response.at(self, position: Position) -> Velocity {
 // shaking hand crosses their border. Two fitted directions meet halfway. A locked one can't give
 // way, so its neighbor goes all the way to the old speed.
 fn Response.blended_speed(self, speeds: Table, position: Position) -> Speed {
-  require position.x != 0 or position.y != 0
+  require position != @profile.origin()
   claim if speeds.all(speed => speed <= @profile.top_speed) { result <= @profile.top_speed }
   claim every own: Direction {
-    if own.holds(position) and @profile.listed_curve(own) == :fitted(speeds) {
+    if own.holds(@profile.aim(position)) and @profile.listed_curve(own) == :fitted(speeds) {
       @is_eased(result, position)
     }
   }
 
   push = @profile.zone.push(position)
-  lean = compass.lean_of(position)
+  lean = compass.lean_of(@profile.aim(position))
   match @profile.curve(lean.toward) {
     :fitted(neighbor) => mix(speeds[push], neighbor[push], lean.percent / 2)
     :locked => {
@@ -183,21 +186,21 @@ fn mix(from: Speed, to: Speed, percent: Int) -> Speed {
 }
 
 // Each axis is rounded toward zero, so rounding never adds speed.
-fn velocity_toward(position: Position, speed: Speed) -> Velocity {
-  require position.x != 0 or position.y != 0
+fn velocity_toward(aim: Offset, speed: Speed) -> Velocity {
+  require aim.x != 0 or aim.y != 0
   claim is_within(result, speed)
-  claim result.x * position.x >= 0 and result.y * position.y >= 0
-  claim goes_at(result, position, speed)
+  claim result.x * aim.x >= 0 and result.y * aim.y >= 0
+  claim goes_at(result, aim, speed)
 
-  x = share_of(speed, position.x, position.y)
-  y = share_of(speed, position.y, position.x)
+  x = share_of(speed, aim.x, aim.y)
+  y = share_of(speed, aim.y, aim.x)
   prove x * x + y * y <= speed * speed
-  Velocity { x: i16(position.x.sign() * x), y: i16(position.y.sign() * y) }
+  Velocity { x: i16(aim.x.sign() * x), y: i16(aim.y.sign() * y) }
 }
 
 // The part of a speed that goes along one axis. It's worked out in squares, since a rounded length
 // would make the speed waver as the stick moves straight outward.
-fn share_of(speed: Speed, along: grid.Coordinate, across: grid.Coordinate) -> Speed {
+fn share_of(speed: Speed, along: grid.Span, across: grid.Span) -> Speed {
   require along != 0 or across != 0
   claim result * result * (along * along + across * across) <= speed * speed * along * along
   claim is_share(result, speed, along, across)

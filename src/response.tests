@@ -82,5 +82,39 @@ test "a lock isn't refused for old speeds that the zone or another direction rep
 
 test "the velocity depends on the heading, and not on the distance" {
   steps = each(1..=31)
-  expect velocity_toward(Position { x: steps, y: -steps }, 4557) == Velocity { x: 3222, y: -3222 }
+  expect velocity_toward(Offset { x: steps, y: -steps }, 4557) == Velocity { x: 3222, y: -3222 }
+}
+
+fn resting_at(x: grid.Coordinate, y: grid.Coordinate, top_speed: profile.TopSpeed) -> Profile {
+  Profile { ..right_locked(top_speed), rest_point: Position { x, y } }
+}
+
+test "with a rest point, the pointer heads along the line from there" {
+  response = Response(resting_at(6, 0, 600), old_module.old_field())
+  expect response.pair(6, -10) == (0, -400)
+  expect response.pair(0, 0) == (0, 0) and response.pair(6, 0) == (0, 0)
+
+  // This is right of the center, and down-left from the rest point.
+  expect response.pair(1, 5) == (-7, 7)
+}
+
+test "a lock keeps the positions in its direction from the rest point, heading and all" {
+  response = Response(resting_at(6, 4, 600), old_module.old_field())
+  kept = Position { x: 8, y: 4 }
+  expect response.at(kept) == OldModule.curve(kept) and response.at(kept).y > 0
+
+  // This is right from the center, and up-right from the rest point.
+  expect response.pair(10, 0) == (28, -28)
+}
+
+test "a lock is too fast only for what it keeps from the rest point" {
+  // The one fast position is right from the rest point, and down-right from the center.
+  fast = Position { x: 8, y: 4 }
+  old_field = Field {
+    velocities: grid.all_positions()
+      .map(at => Velocity { x: if at == fast { 99 } else { 0 }, y: 0 }),
+  }
+
+  expect Response(resting_at(6, 4, 9), old_field) fails LockTooFast { direction: :right, speed: 99 }
+  expect Response(resting_at(0, 0, 9), old_field).at(fast).speed() <= 9
 }
