@@ -1,8 +1,8 @@
 // Compares the new response with the old one at every position of the grid.
 import ./compass { Direction }
 import ./grid { Position, Velocity }
+import ./profile { Profile }
 import ./response { Response }
-import ./resting_zone { Zone }
 
 pub table Change | label: Str {
   same           | "exactly as before"
@@ -46,31 +46,36 @@ pub fn compare(response: Response) -> List<Cell> {
 
 // Whether a position is in the middle of a direction, and is the first there that's as far as the
 // reach.
-pub spec fn is_at_reach(position: Position, zone: Zone, direction: Direction, reach: Int) -> Bool {
-  steps = max(position.x.abs(), position.y.abs())
-  direction.holds(position.offset_from(grid.center))
-    and direction.side_of(position.x, position.y) == 0
-    and zone.push(position) >= reach
-    and every fewer in 1..steps {
-      zone.push(Position { x: direction.x * fewer, y: direction.y * fewer }) < reach
+pub spec fn is_at_reach(
+  position: Position,
+  fitted: Profile,
+  direction: Direction,
+  reach: Int,
+) -> Bool {
+  origin = fitted.origin()
+  aim = fitted.aim(position)
+  direction.has_on_middle(aim)
+    and fitted.zone.push(position) >= reach
+    and every fewer in 1..max(aim.x.abs(), aim.y.abs()) {
+      nearer = Position { x: origin.x + direction.x * fewer, y: origin.y + direction.y * fewer }
+      fitted.zone.push(nearer) < reach
     }
 }
 
 // The cell where a push along the middle of a direction first gets to the user's reach.
 pub fn at_reach(cells: [Cell], response: Response, direction: Direction, reach: Int) -> Cell {
   claim if cells == compare(response) {
-    is_at_reach(result.position, response.profile.zone, direction, reach)
+    is_at_reach(result.position, response.profile, direction, reach)
       and result == cells[result.position.index()]
   }
 
-  for steps in 1..=grid.rim {
-    invariant every fewer in 1..steps {
-      response.profile.zone.push(Position { x: direction.x * fewer, y: direction.y * fewer })
-        < reach
-    }
+  zone = response.profile.zone
+  origin = response.profile.origin()
+  for steps in 1..=direction.steps_to_rim(origin) {
+    invariant every fewer in 1..steps { zone.push(direction.along_middle(origin, fewer)) < reach }
 
-    position = Position { x: direction.x * steps, y: direction.y * steps }
-    if response.profile.zone.push(position) >= reach { return cells[position.index()] }
+    position = direction.along_middle(origin, steps)
+    if zone.push(position) >= reach { return cells[position.index()] }
   }
 
   panic("a reach stops at the rim")

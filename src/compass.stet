@@ -1,6 +1,6 @@
 // The eight directions. Each is a wedge of 45 degrees that starts at an origin, which is the
 // stick's center or the user's rest point. Offsets here are from that origin.
-import ./grid { Offset }
+import ./grid { Offset, Position }
 
 // They're in clockwise order, and (x, y) points along the middle of each wedge.
 pub table Direction | label: Str   | x: Int | y: Int {
@@ -17,6 +17,20 @@ pub table Direction | label: Str   | x: Int | y: Int {
 // The direction that's this many eighths of a turn clockwise from this one.
 pub fn Direction.turned(self, eighths: Int) -> Direction {
   Direction.all[(Int(self) + eighths).floor_mod(8)]
+}
+
+// How many steps the middle of this direction runs before x or y meets the rim.
+pub fn Direction.steps_to_rim(self, origin: Position) -> Int {
+  across = grid.rim - @x * origin.x
+  down = grid.rim - @y * origin.y
+  if @x == 0 { down } else if @y == 0 { across } else { min(across, down) }
+}
+
+// The position that's this many steps along the middle of this direction.
+pub fn Direction.along_middle(self, origin: Position, steps: Int) -> Position {
+  require 0 <= steps <= @steps_to_rim(origin)
+
+  Position { x: origin.x + @x * steps, y: origin.y + @y * steps }
 }
 
 // Whether an offset is less than 22.5 degrees from the direction. The tangent of that angle is
@@ -55,6 +69,10 @@ table direction_by_signs(x: Int, y: Int) -> Direction? {
 // 1 if (x, y) is clockwise from the middle of the direction, -1 if it's counterclockwise, or
 // else 0.
 pub spec fn Direction.side_of(self, x: Int, y: Int) -> Int { (@x * y - @y * x).sign() }
+
+pub spec fn Direction.has_on_middle(self, offset: Offset) -> Bool {
+  @holds(offset) and @side_of(offset.x, offset.y) == 0
+}
 
 // Whether `other` is the next direction on the side where an offset is. For an offset in the
 // middle of this direction, it's this one.

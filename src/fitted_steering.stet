@@ -20,8 +20,7 @@ pub proof fn reach_gives_top_speed(
   spec aim = fit.profile.aim(position)
   claim every measured in fit.reaches {
     if not choices.locked.has(measured.direction)
-        and measured.direction.holds(aim)
-        and measured.direction.side_of(aim.x, aim.y) == 0
+        and measured.direction.has_on_middle(aim)
         and fit.profile.zone.push(position) >= measured.reach {
       response.goes_at(fitted.at(position), aim, choices.top_speed)
     }
@@ -40,14 +39,14 @@ pub proof fn rim_gives_top_speed(
   require fitting.fit(samples, choices) returns made and made == fit
   require fitted.profile == fit.profile
   require not choices.locked.has(direction)
-  require position.x == 31 * direction.x, position.y == 31 * direction.y
+  require direction.has_on_middle(fit.profile.aim(position))
+  require max(position.x.abs(), position.y.abs()) == 31
 
   spec aim = fit.profile.aim(position)
   claim response.goes_at(fitted.at(position), aim, choices.top_speed)
 
   measured = fit.reaches[Int(direction)]
   prove measured.direction == direction
-  prove direction.holds(aim) and direction.side_of(aim.x, aim.y) == 0
   prove fit.profile.zone.push(position) >= measured.reach
   reach_gives_top_speed(samples, choices, fit, fitted, position)
 }

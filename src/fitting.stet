@@ -4,7 +4,12 @@ import ./grid { Position }
 import ./profile { Curve, Profile, Speed, Table, TopSpeed }
 import ./resting_zone { Zone }
 
-pub data Choices { top_speed: TopSpeed, locked: List<Direction> = [], zone: Zone? = none }
+pub data Choices {
+  top_speed: TopSpeed,
+  locked: List<Direction> = [],
+  zone: Zone? = none,
+  from_rest: Bool = false,
+}
 
 // Each reaching sample is a place where the user held a comfortable full push.
 pub data Samples { resting: List<Position>, reaching: List<Position> }
@@ -12,7 +17,12 @@ pub data Samples { resting: List<Position>, reaching: List<Position> }
 // In steps beyond the resting zone.
 pub type Reach = resting_zone.Push where it > 0
 
-pub type Problem = no_resting_samples | no_reaching_samples | rests_at_rim | trapped(Direction)
+pub type Problem =
+  | no_resting_samples
+  | no_reaching_samples(origin: Position)
+  | rests_at_rim
+  | rests_outside_zone(Position)
+  | trapped(Direction)
 
 // A profile, and what the user should know about how it was made.
 pub data Fit { profile: Profile, reaches: List<DirectionReach>, restless_samples: Int }
@@ -21,15 +31,25 @@ pub data Fit { profile: Profile, reaches: List<DirectionReach>, restless_samples
 pub data DirectionReach { direction: Direction, reach: Reach, sample_count: Int }
 
 // How far beyond the zone each of a direction's samples is.
-spec fn pushes_toward(direction: Direction, reaching: [Position], zone: Zone) -> [Int] {
+spec fn pushes_toward(
+  direction: Direction,
+  reaching: [Position],
+  zone: Zone,
+  origin: Position,
+) -> [Int] {
   reaching
-    .filter(sample => direction.holds(sample.offset_from(grid.center)))
+    .filter(sample => direction.holds(sample.offset_from(origin)))
     .map(sample => Int(zone.push(sample)))
 }
 
-// Fewer than half of the pushes fall short of it, and at least half go no farther.
-spec fn is_median(reach: Int, pushes: [Int]) -> Bool {
-  2 * pushes.count(push => push < reach) < pushes.size <= 2 * pushes.count(push => push <= reach)
+// Fewer than half of the values are below it, and at least half are no higher.
+spec fn is_median(middle: Int, values: [Int]) -> Bool {
+  2 * values.count(each => each < middle) < values.size <= 2 * values.count(each => each <= middle)
+}
+
+spec fn is_rest_point(point: Position, resting: [Position]) -> Bool {
+  is_median(point.x, resting.map(sample => Int(sample.x)))
+    and is_median(point.y, resting.map(sample => Int(sample.y)))
 }
 
 // Whether a reach is the median of the pushes, or all the room there is if the median is farther.
@@ -38,17 +58,27 @@ spec fn is_median_within(reach: Int, pushes: [Int], room: Int) -> Bool {
   reach == room and 2 * pushes.count(push => push < room) < pushes.size
 }
 
-spec fn is_measured(measured: DirectionReach, pushes: [Int], zone: Zone) -> Bool {
-  room = room_toward(measured.direction, zone)
+spec fn is_measured(measured: DirectionReach, pushes: [Int], zone: Zone, origin: Position) -> Bool {
+  room = room_toward(measured.direction, zone, origin)
   measured.sample_count == pushes.size
     and (pushes.size == 0 or is_median_within(measured.reach, pushes, room))
 }
 
 // Whether each direction is in its place, with the count and the median of its own samples.
-spec fn are_measured(reaches: [DirectionReach], reaching: [Position], zone: Zone) -> Bool {
+spec fn are_measured(
+  reaches: [DirectionReach],
+  reaching: [Position],
+  zone: Zone,
+  origin: Position,
+) -> Bool {
   reaches.size == 8 and every at, measured in reaches {
     measured.direction == Direction.all[at]
-      and is_measured(measured, pushes_toward(measured.direction, reaching, zone), zone)
+      and is_measured(
+        measured,
+        pushes_toward(measured.direction, reaching, zone, origin),
+        zone,
+        origin,
+      )
   }
 }
 
@@ -73,18 +103,33 @@ spec fn known_reaches(reaches: [DirectionReach]) -> [Reach?] {
 
 // Whether each direction with no samples has the mean of the nearest measured one on each side,
 // or as much of that as there's room for.
-spec fn are_estimated(reaches: [DirectionReach], zone: Zone) -> Bool {
+spec fn are_estimated(reaches: [DirectionReach], zone: Zone, origin: Position) -> Bool {
   every at, each in reaches {
     if each.sample_count == 0 {
-      is_mean_of_nearest(each.reach, known_reaches(reaches), at, room_toward(each.direction, zone))
+      is_mean_of_nearest(
+        each.reach,
+        known_reaches(reaches),
+        at,
+        room_toward(each.direction, zone, origin),
+      )
     }
   }
 }
 
-// Whether no sample is off the center, or half or more of some direction's are inside the zone.
-spec fn are_unusable(reaching: [Position], zone: Zone) -> Bool {
-  (every direction: Direction { pushes_toward(direction, reaching, zone).size == 0 })
-    or any direction: Direction { is_median(0, pushes_toward(direction, reaching, zone)) }
+// Whether no sample is off the origin, or half or more of some direction's are inside the zone.
+spec fn are_unusable(reaching: [Position], zone: Zone, origin: Position) -> Bool {
+  (every direction: Direction { pushes_toward(direction, reaching, zone, origin).size == 0 })
+    or any direction: Direction {
+      is_median(0, pushes_toward(direction, reaching, zone, origin))
+    }
+}
+
+// Whether the zone leaves out the origin, or the reaching samples are unusable from there.
+spec fn cannot_fit(samples: Samples, zone: Zone, from_rest: Bool) -> Bool {
+  require samples.resting.size > 0
+
+  origin = if from_rest { rest_point_of(samples.resting) } else { Position { x: 0, y: 0 } }
+  not zone.holds(origin) or are_unusable(samples.reaching, zone, origin)
 }
 
 // Whether a table rises from nothing in the zone to the top speed at the reach. On the way, it's
@@ -117,12 +162,20 @@ pub fn fit(samples: Samples, choices: Choices) -> Fit {
     every sample in samples.resting { result.profile.zone.holds(sample) }
   }
 
-  // A direction's reach comes from its own samples, or if it has none, from its neighbors'.
-  claim if succeeds {
-    are_measured(result.reaches, samples.reaching, result.profile.zone)
+  // There's a rest point just when they asked for one, and it's the median of where they rested.
+  claim if succeeds { (result.profile.rest_point is not none) == choices.from_rest }
+  claim if succeeds and result.profile.rest_point is some(point) {
+    is_rest_point(point, samples.resting)
   }
 
-  claim if succeeds { are_estimated(result.reaches, result.profile.zone) }
+  // A direction's reach comes from its own samples, or if it has none, from its neighbors'.
+  claim if succeeds {
+    are_measured(result.reaches, samples.reaching, result.profile.zone, result.profile.origin())
+  }
+
+  claim if succeeds {
+    are_estimated(result.reaches, result.profile.zone, result.profile.origin())
+  }
 
   // Each unlocked direction's table gets to the top speed at that direction's reach.
   claim if succeeds {
@@ -141,95 +194,130 @@ pub fn fit(samples: Samples, choices: Choices) -> Fit {
 
   // Usable samples are never refused.
   claim if (choices.zone else Zone.around(samples.resting)) is some(zone) {
-    fails == (samples.resting.size == 0 or are_unusable(samples.reaching, zone))
+    fails == (samples.resting.size == 0 or cannot_fit(samples, zone, choices.from_rest))
       and if succeeds { result.profile.zone == zone }
   } else {
     fails
+  }
+
+  // Only a zone that they chose can leave out the rest point.
+  claim if fails Problem(:rests_outside_zone(point)) {
+    choices.zone is some(zone) and not zone.holds(point)
   }
 
   claim never panics
 
   if samples.resting.is_empty() { fail Problem.no_resting_samples }
   zone = choices.zone else Zone.around(samples.resting) else fail Problem.rests_at_rim
-  reaches = measure_reaches(samples.reaching, zone)
+  rest_point = if choices.from_rest { some(rest_point_of(samples.resting)) } else { none }
+  origin = rest_point else grid.center
+  if not zone.contains(origin) { fail Problem.rests_outside_zone(origin) }
+
+  reaches = measure_reaches(samples.reaching, zone, origin)
   curves =
     Direction.all.map(direction => curve_for(direction, reaches[Int(direction)].reach, choices))
 
   Fit {
-    profile: Profile { zone, top_speed: choices.top_speed, curves },
+    profile: Profile { zone, top_speed: choices.top_speed, curves, rest_point },
     reaches,
     restless_samples: samples.resting.count(sample => not zone.contains(sample)),
   }
 }
 
-fn measure_reaches(reaching: [Position], zone: Zone) -> List<DirectionReach> {
-  claim fails == are_unusable(reaching, zone)
-  claim if succeeds { are_measured(result, reaching, zone) }
-  claim if succeeds { are_estimated(result, zone) }
+fn rest_point_of(resting: [Position]) -> Position {
+  require not resting.is_empty()
+  claim is_rest_point(result, resting)
 
-  measured = Direction.all.map(direction => measure_reach(direction, reaching, zone))
-  if measured.all(found => found is none) { fail Problem.no_reaching_samples }
+  Position {
+    x: median(resting.map(sample => Int(sample.x))),
+    y: median(resting.map(sample => Int(sample.y))),
+  }
+}
+
+fn measure_reaches(reaching: [Position], zone: Zone, origin: Position) -> List<DirectionReach> {
+  claim fails == are_unusable(reaching, zone, origin)
+  claim if succeeds { are_measured(result, reaching, zone, origin) }
+  claim if succeeds { are_estimated(result, zone, origin) }
+
+  measured = Direction.all.map(direction => measure_reach(direction, reaching, zone, origin))
+  if measured.all(found => found is none) { fail Problem.no_reaching_samples(origin) }
 
   known = measured.map(found => found?.reach)
   reaches = Direction.all.map(
-    direction => measured[Int(direction)] else estimate_reach(direction, known, zone)
+    direction => measured[Int(direction)] else estimate_reach(direction, known, zone, origin)
   )
   prove known_reaches(reaches) == known
   reaches
 }
 
 // Returns none if the direction has no samples.
-fn measure_reach(direction: Direction, reaching: [Position], zone: Zone) -> DirectionReach? {
-  spec wanted = pushes_toward(direction, reaching, zone)
+fn measure_reach(
+  direction: Direction,
+  reaching: [Position],
+  zone: Zone,
+  origin: Position,
+) -> DirectionReach? {
+  spec wanted = pushes_toward(direction, reaching, zone, origin)
   claim fails == is_median(0, wanted)
   claim if succeeds { (result is none) == (wanted.size == 0) }
   claim if succeeds and result is some(measured) {
-    measured.direction == direction and is_measured(measured, wanted, zone)
+    measured.direction == direction and is_measured(measured, wanted, zone, origin)
   }
 
   pushes = reaching
-    .filter(sample => compass.direction_of(sample.offset_from(grid.center)) == direction)
+    .filter(sample => compass.direction_of(sample.offset_from(origin)) == direction)
     .map(sample => Int(zone.push(sample)))
 
   prove pushes == wanted
   if pushes.is_empty() { return none }
   usual = Reach.of(median(pushes)) else fail Problem.trapped(direction)
-  reach = min(usual, room_toward(direction, zone))
+  reach = min(usual, room_toward(direction, zone, origin))
   DirectionReach { direction, reach, sample_count: pushes.size }
 }
 
 // The push from the zone to the rim, along the middle of a direction. A sample that's off the
 // middle, or a neighbor's, can be farther, and a table fitted to that would never get to its top.
-fn room_toward(direction: Direction, zone: Zone) -> Reach {
+fn room_toward(direction: Direction, zone: Zone, origin: Position) -> Reach {
   claim every position: Position {
-    if direction.holds(position.offset_from(grid.center))
-        and direction.side_of(position.x, position.y) == 0
+    if zone.holds(origin)
+        and direction.has_on_middle(position.offset_from(origin))
         and max(position.x.abs(), position.y.abs()) == 31 {
       result == zone.push(position)
     }
   }
 
-  zone.push(Position { x: direction.x * grid.rim, y: direction.y * grid.rim })
+  zone.push(direction.along_middle(origin, direction.steps_to_rim(origin)))
 }
 
-// The median ignores a spasm or a missed try. Of two middles, the shorter is easier to reach.
-fn median(pushes: [Int]) -> Int {
-  require not pushes.is_empty()
-  claim is_median(result, pushes) and pushes.has(result)
+// The median ignores a spasm or a missed try. Of two middles it takes the smaller, which for a
+// push is the easier to reach.
+fn median(values: [Int]) -> Int {
+  require not values.is_empty()
+  claim is_median(result, values) and values.has(result)
 
-  sorted = pushes.sorted()
+  sorted = values.sorted()
   middle = (sorted.size - 1) / 2
   sorted[middle]
 }
 
 // Someone who can't hold a diagonal still passes through it, so it needs a table too.
-fn estimate_reach(direction: Direction, known: [Reach?], zone: Zone) -> DirectionReach {
+fn estimate_reach(
+  direction: Direction,
+  known: [Reach?],
+  zone: Zone,
+  origin: Position,
+) -> DirectionReach {
   require known.size == 8, known[Int(direction)] is none, known.any(reach => reach is not none)
   claim result.direction == direction and result.sample_count == 0
-  claim is_mean_of_nearest(result.reach, known, Int(direction), room_toward(direction, zone))
+  claim is_mean_of_nearest(
+    result.reach,
+    known,
+    Int(direction),
+    room_toward(direction, zone, origin),
+  )
 
   sum = nearest_reach(direction, -1, known) + nearest_reach(direction, 1, known)
-  reach = min(sum / 2, room_toward(direction, zone))
+  reach = min(sum / 2, room_toward(direction, zone, origin))
   DirectionReach { direction, reach, sample_count: 0 }
 }
 

@@ -51,8 +51,8 @@ test "a hand that rests far to the right still gets the top speed that way" {
 }
 
 test "samples that can't give a usable fit are refused" {
-  expect fit_reaching([]) fails Problem.no_reaching_samples
-  expect fit_reaching([(0, 0)]) fails Problem.no_reaching_samples
+  expect fit_reaching([]) fails Problem.no_reaching_samples(grid.center)
+  expect fit_reaching([(0, 0)]) fails Problem.no_reaching_samples(grid.center)
   expect fit_reaching([(20, 0), (0, 2)]) fails Problem.trapped(:down)
 
   reaching = positions([(20, 0)])
@@ -133,4 +133,48 @@ test "beside a lock, a push stays still only where the old curve did" {
     if zone.contains(position) { continue }
     if response.at(position) == grid.still { expect old_field.at(position) == grid.still }
   }
+}
+
+test "the rest point is the median of each axis, or the smaller of two middles" {
+  expect rest_point_of(positions([(5, 0), (31, 1), (6, -31)])) == Position { x: 6, y: 0 }
+  expect rest_point_of(positions([(-2, 2), (-3, 3)])) == Position { x: -3, y: 2 }
+}
+
+fn fit_from(rest: (Int, Int), reaching: [(Int, Int)], zone: Zone? = none) -> Fit {
+  samples = Samples { resting: positions([rest]), reaching: positions(reaching) }
+  fit(samples, Choices { top_speed: 600, zone, from_rest: true })
+}
+
+test "a reaching sample counts for its direction from the rest point, and there for none" {
+  fitted = fit_from((6, 0), [(6, -10), (6, 0)])
+  expect fitted.reaches.map(each => each.sample_count) == [1, 0, 0, 0, 0, 0, 0, 0]
+  expect fit_from((6, 0), [(6, 0)]) fails Problem.no_reaching_samples(Position { x: 6, y: 0 })
+  expect fit_from((6, 0), [(6, -10), (0, 0)]) fails Problem.trapped(:left)
+}
+
+test "a reach stops where its middle from the rest point meets the rim" {
+  fitted = fit_from((24, 0), [(-31, 0)])
+  expect fitted.reaches.map(each => each.reach) == [30, 9, 6, 9, 30, 30, 30, 30]
+  expect fitted.velocity_at(31, -7) == grid.Velocity { x: 424, y: -424 }
+}
+
+test "a zone that leaves out the rest point is refused before any reach is measured" {
+  (x, y) = each((3, 0), (-3, 0), (0, 3), (0, -3))
+  expect fit_from((x, y), [], two_steps) fails Problem.rests_outside_zone(Position { x, y })
+  expect fit_from((x, y), [(1, 1)], two_steps) fails Problem.rests_outside_zone(Position { x, y })
+  expect fit_from((2, -2), [(20, -2)], two_steps).reach(:right) == 18
+}
+
+test "a rest point at the center changes no velocity" (
+  reaching: List<Position>,
+  locked: List<Direction>,
+  zone: Zone,
+) {
+  set_time_limit(120s)
+  old_field = old_module.old_field()
+  choices = Choices { top_speed: 600, locked }
+  plain = Response(fit_any(reaching, choices, zone).profile, old_field)
+  rested =
+    Response(fit_any(reaching, Choices { ..choices, from_rest: true }, zone).profile, old_field)
+  expect grid.all_positions().all(position => rested.at(position) == plain.at(position))
 }

@@ -7,6 +7,7 @@ import ./comparison
 import ./compass { Direction }
 import ./fitting { Choices, Problem }
 import ./folder
+import ./grid
 import ./map_page
 import ./old_module
 import ./profile { Profile, TopSpeed }
@@ -31,6 +32,7 @@ data FitOptions {
   top_speed: TopSpeed,                              // the fastest that the pointer may go
   lock: List<Direction>,                            // keep the old curve in this direction
   resting_zone: (Extent, Extent, Extent, Extent)?,  // in steps; by default, around the samples
+  from_rest: Bool,                                  // aim from where the hand rests
 }
 
 Command is cli.Cli
@@ -46,12 +48,14 @@ fn FitOptions.choices(self) -> Choices {
     top_speed: @top_speed,
     locked: @lock,
     zone: @resting_zone.map(((left, right, up, down)) => Zone { left, right, up, down }),
+    from_rest: @from_rest,
   }
 }
 
 spec fn FitOptions.are_kept_by(self, proposal: Profile) -> Bool {
   zone = proposal.zone
   proposal.top_speed == @top_speed
+    and (proposal.rest_point is not none) == @from_rest
     and (@resting_zone is none or @resting_zone == (zone.left, zone.right, zone.up, zone.down))
     and every direction: Direction { proposal.locks(direction) == @lock.has(direction) }
 }
@@ -82,7 +86,7 @@ fn propose(path: Path, choices: Choices) {
 fn tell(message: Str) { io.write_stdout("{message}\n") }
 
 fn run(command: Command) -> u8 {
-  // Only `fit` saves a proposal, and it has the top speed, the locks and the zone that were typed.
+  // Only `fit` saves a proposal, and it keeps the options that were typed.
   claim before folder.save_proposal(path, proposal, _) {
     command is :fit(named, options) and path == named.path() and options.are_kept_by(proposal)
   }
@@ -128,9 +132,14 @@ table explain_unapproved(reason: folder.Unapproved) -> Str {
 fn explain_problem(problem: Problem) -> Text {
   match problem {
     :no_resting_samples => "resting.csv has no samples"
-    :no_reaching_samples => "reaching.csv has no samples away from the center"
+    :no_reaching_samples(origin) => {
+      start = if origin == grid.center { "center" } else { "rest point" }
+      "reaching.csv has no samples away from the {start}"
+    }
     :rests_at_rim =>
       "the resting samples go out to the rim; record them again, or give --resting-zone"
+    :rests_outside_zone(point) => "the rest point ({summary.steps_to(point)}) is outside the "
+      + "resting zone; give a --resting-zone that holds it, or none"
     :trapped(direction) => "half or more of the {direction.label} reaching samples are inside the "
       + "resting zone; record them again, or give a smaller --resting-zone"
   }

@@ -662,3 +662,74 @@ test "an approval during another fit accepts only its own map" with scenarios {
   set_time_limit(120s)
   with_tool(() => check_concurrent("approve sam {code_from(fit_sam)}", slow_fit))
 }
+
+// The readings are separated by spaces.
+fn write_samples(resting_readings: Str, reaching_readings: Str) {
+  write_file("sam/resting.csv", "x,y {resting_readings} ".replace(" ", "\n"))
+  write_file("sam/reaching.csv", "x,y {reaching_readings} ".replace(" ", "\n"))
+}
+
+// A hand that rests 6 steps to the right.
+fn write_tilt() {
+  write_samples(
+    "148,128 152,132 156,124",
+    "152,88 180,100 192,128 180,156 152,168 124,156 112,128 124,100",
+  )
+}
+
+// A hand that rests 6 steps to the left and 3 down.
+fn write_lean() {
+  write_samples("92,140 104,144 108,140 112,148", "104,76 104,140 168,140 4,176 104,188")
+}
+
+const fit_from_rest = "fit sam --top-speed 600 --from-rest"
+const fit_lean = "fit sam --top-speed 700 --from-rest --lock up --resting-zone 7 1 1 6"
+
+test "a fit from the rest point steers from there" with scenarios {
+  with_tool(() => {
+    write_tilt()
+    expect run_command(fit_from_rest).stdout.lines()[2] == "Rest point, in steps: 6 right, 0 down."
+    expect run_command("approve sam f9f08a35") == CommandResult { stdout: "Approved.\n" }
+
+    input = "152,128\n152,88\n152,104\n124,156\n128,128\n112,128\n160,96\n"
+    expect run_command("steer sam", input: input)
+      == CommandResult { stdout: "0,0\n0,-600\n0,-187\n-424,424\n0,0\n-600,0\n88,-354\n0,0\n" }
+  })
+}
+
+test "a lock from the rest point keeps its old heading" with scenarios {
+  with_tool(() => {
+    write_lean()
+    expect run_command(fit_lean).stdout.lines()[2] == "Rest point, in steps: 6 left, 3 down."
+    expect run_command("approve sam 28872702") == CommandResult { stdout: "Approved.\n" }
+
+    input = "104,88\n128,116\n128,88\n4,140\n168,140\n104,140\n"
+    expect run_command("steer sam", input: input)
+      == CommandResult { stdout: "-52,-88\n39,-39\n57,-125\n-700,0\n700,0\n0,0\n" }
+  })
+}
+
+expect summary.steps_to(Position { x: 0, y: -2 }) == "0 right, 2 up"
+
+test "a fit from the rest point that's refused writes nothing" with scenarios {
+  with_tool(() => {
+    far = "156,128 160,132 164,124"
+    write_samples(far, "160,100 180,108 188,128 180,148 160,156 140,148 132,128 140,108")
+    expect run_command(fit_from_rest) == refusal(
+      1,
+      "half or more of the left reaching samples are inside the resting zone; "
+        + "record them again, or give a smaller --resting-zone",
+    )
+
+    expect run_command("{fit_from_rest} --resting-zone 2 7 2 2") == refusal(
+      1,
+      "the rest point (8 right, 0 down) is outside the resting zone; "
+        + "give a --resting-zone that holds it, or none",
+    )
+
+    write_samples(far, "160,128")
+    expect run_command(fit_from_rest)
+      == refusal(1, "reaching.csv has no samples away from the rest point")
+    expect read_file("sam/proposal.json") is none and read_file("sam/map.html") is none
+  })
+}

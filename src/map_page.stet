@@ -190,7 +190,7 @@ fn reach_corners(fit: Fit, response: Response, cells: [Cell]) -> List<Point> {
   claim result.size == fit.reaches.size
   claim every at, measured in fit.reaches {
     any position: Position {
-      comparison.is_at_reach(position, fit.profile.zone, measured.direction, measured.reach)
+      comparison.is_at_reach(position, fit.profile, measured.direction, measured.reach)
         and square_of(position).is_centered_on(result[at].x, result[at].y)
     }
   }

@@ -5,7 +5,7 @@ import ./compass { Direction }
 import ./fitting { Fit }
 import ./profile { Profile }
 import ./response { Response }
-import ./grid
+import ./grid { Position }
 
 // `rows` has a row for each direction, under `headings`.
 pub data Summary { facts: List<Text>, rows: List<List<Text>>, counts: List<(Change, Int)> }
@@ -45,12 +45,23 @@ pub fn name_of(direction: Direction, shown: Profile) -> Text {
   if shown.is_locked(direction) { "{direction.label} (locked)" } else { "{direction.label}" }
 }
 
+// Where a position is, as in "6 right, 2 up".
+pub fn steps_to(position: Position) -> Text {
+  sideways = if position.x < 0 { "left" } else { "right" }
+  vertical = if position.y < 0 { "up" } else { "down" }
+  "{position.x.abs()} {sideways}, {position.y.abs()} {vertical}"
+}
+
 fn facts_of(fit: Fit) -> List<Text> {
   zone = fit.profile.zone
   var facts: List<Text> = [
     "Top speed: {fit.profile.top_speed} pixels a second.",
     "Resting zone, in steps: {zone.left} left, {zone.right} right, {zone.up} up, {zone.down} down.",
   ]
+
+  if fit.profile.rest_point is some(point) {
+    facts.push("Rest point, in steps: {steps_to(point)}.")
+  }
 
   if fit.restless_samples > 0 {
     outside = fit.restless_samples.with_noun("resting sample is", "resting samples are")
