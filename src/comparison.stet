@@ -28,6 +28,29 @@ pub fn Cell.change(self) -> Change {
   if gain > 0 { :faster } else if gain < 0 { :slower } else { :turned }
 }
 
+// Whether both velocities move the pointer, and the angle between them is more than 22.5 degrees.
+pub fn Cell.is_turned_far(self) -> Bool {
+  claim result == are_far_apart(@before, @after)
+  claim if @before == @after { not result }
+
+  if @before == grid.still or @after == grid.still { return false }
+  along = i128(@before.x) * @after.x + i128(@before.y) * @after.y
+  across = i128((Int(@before.x) * @after.y - Int(@before.y) * @after.x).abs())
+
+  // The tangent of 22.5 degrees is the square root of 2, less 1.
+  along <= 0 or (along + across) * (along + across) > 2 * along * along
+}
+
+// It's a right angle or more, or else twice the angle is past 45 degrees, where the sine overtakes
+// the cosine. Both are scaled here by the two speeds.
+spec fn are_far_apart(one: Velocity, other: Velocity) -> Bool {
+  cosine = one.x * other.x + one.y * other.y
+  sine = (one.x * other.y - one.y * other.x).abs()
+  one != grid.still
+    and other != grid.still
+    and (cosine <= 0 or 2 * sine * cosine > cosine * cosine - sine * sine)
+}
+
 pub fn compare(response: Response) -> List<Cell> {
   // No position is left out, and each shows what the pointer would really do.
   claim result.size == grid.position_count

@@ -1,10 +1,12 @@
-fn change(before: (i16, i16), after: (i16, i16)) -> Change {
+fn cell_with(before: (i16, i16), after: (i16, i16)) -> Cell {
   Cell {
     position: Position { x: 3, y: 4 },
     before: Velocity { x: before.0, y: before.1 },
     after: Velocity { x: after.0, y: after.1 },
-  }.change()
+  }
 }
+
+fn change(before: (i16, i16), after: (i16, i16)) -> Change { cell_with(before, after).change() }
 
 expect change((0, 0), (0, 0)) == :same
 expect change((3, 4), (3, 4)) == :same
@@ -14,3 +16,18 @@ expect change((3, 4), (0, 0)) == :stopped
 expect change((0, 0), (0, 1)) == :started
 expect change((3, 4), (4, 3)) == :turned
 expect change((3, 4), (-4, 3)).label == "the same speed, turned"
+
+// These are 22.48 and 22.504 degrees.
+expect not cell_with((9, 0), (29, 12)).is_turned_far()
+expect cell_with((9, 0), (70, -29)).is_turned_far()
+
+expect cell_with((3, 4), (-3, -4)).is_turned_far()
+expect not cell_with((0, 0), (3, 4)).is_turned_far()
+expect not cell_with((3, 4), (0, 0)).is_turned_far()
+expect not cell_with((-32768, -32768), (-32768, -32768)).is_turned_far()
+
+test "a turn is far just when a protractor says so" (cell: Cell) {
+  headings = [cell.before, cell.after].map(each => F64(each.y).atan2(F64(each.x)).to_degrees())
+  both_move = cell.before != grid.still and cell.after != grid.still
+  expect cell.is_turned_far() == (both_move and 22.5 < (headings[0] - headings[1]).abs() < 337.5)
+}
