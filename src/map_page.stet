@@ -24,6 +24,11 @@ pub fn render(fit: Fit, response: Response, cells: [Cell], overview: Summary) ->
   changes = picture("What changes", cells.map(cell => change_square(cell, fastest)), marks)
   before = cells.map(cell => speed_square(cell.position, cell.before, fastest))
   after = cells.map(cell => speed_square(cell.position, cell.after, fastest))
+  rest_note = if fit.profile.rest_point is none {
+    ""
+  } else {
+    " The ring is your rest point, where the eight directions start."
+  }
 
   """
     <!doctype html>
@@ -34,7 +39,7 @@ pub fn render(fit: Fit, response: Response, cells: [Cell], overview: Summary) ->
     {style}
     <h1>Your joystick, fitted</h1>
     <p>Each square is a place where the stick can be. The box in the middle is your resting zone,
-    where the pointer stays still. The dashed line is how far you reach.</p>
+    where the pointer stays still. The dashed line is how far you reach.{rest_note}</p>
     <p>{summary.baseline}</p>
     {changes}
     <ul>{overview.counts.map(((change, count)) => legend_item(change, count))}</ul>
@@ -110,6 +115,9 @@ fn speed_square(position: Position, velocity: Velocity, fastest: Int) -> Html {
 // A step of the stick is this many units in a picture.
 const unit = 10
 
+// From the center to the edge of the grid.
+const edge = grid.side * unit / 2
+
 // In a picture's units. As on the grid, y grows downward.
 data Point { x: Int, y: Int }
 data Rectangle { x: Int, y: Int, width: Int, height: Int }
@@ -131,6 +139,8 @@ spec fn Rectangle.overlaps(self, other: Rectangle) -> Bool {
 spec fn Rectangle.is_centered_on(self, x: Int, y: Int) -> Bool {
   2 * @x + @width == 2 * x and 2 * @y + @height == 2 * y
 }
+
+fn point_of(position: Position) -> Point { Point { x: position.x * unit, y: position.y * unit } }
 
 fn square_of(position: Position) -> Rectangle {
   claim result.is_centered_on(position.x * unit, position.y * unit)
@@ -156,12 +166,13 @@ fn legend_item(change: Change, count: Int) -> Html {
     """
 }
 
-fn picture(caption: Str, squares: [Html], marks: Html) -> Html {
+fn picture(caption: Str, squares: [Html], marks: Marks) -> Html {
+  Rectangle { x, y, width, height } = marks.view
   """
     <figure><figcaption>{caption}</figcaption>
-    <svg class="map" viewBox="-360 -360 720 720" role="img" aria-label="{caption}">
+    <svg class="map" viewBox="{x} {y} {width} {height}" role="img" aria-label="{caption}">
     <g shape-rendering="crispEdges">{squares}</g>
-    {marks}</svg></figure>
+    {marks.shapes}</svg></figure>
     """
 }
 
@@ -196,37 +207,88 @@ fn reach_corners(fit: Fit, response: Response, cells: [Cell]) -> List<Point> {
   }
 
   fit.reaches.map(measured => {
-    at = comparison.at_reach(cells, response, measured.direction, measured.reach).position
-    Point { x: at.x * unit, y: at.y * unit }
+    point_of(comparison.at_reach(cells, response, measured.direction, measured.reach).position)
   })
 }
 
-// What's drawn over each picture: the resting zone, the reach, and the directions.
-fn marks_for(fit: Fit, response: Response, cells: [Cell]) -> Html {
+// What's drawn over each picture, and the view that has room for it.
+data Marks { view: Rectangle, shapes: Html }
+
+// The resting zone, the reach, the directions and any rest point.
+fn marks_for(fit: Fit, response: Response, cells: [Cell]) -> Marks {
   proved require response.profile == fit.profile and cells == comparison.compare(response)
 
+  origin = point_of(fit.profile.origin())
+  frame = Frame { origin }
   box = box_around(fit.profile.zone)
   reach = reach_corners(fit, response, cells).map(corner => "{corner.x},{corner.y}")
-  labels = Direction.all.map(direction => label(direction, fit.profile))
+  labels = Direction.all.map(direction => label(direction, fit.profile, frame))
+  rest: Html = if fit.profile.rest_point is none { "" } else { rest_mark(origin) }
 
-  // The borders leave the grid at 315 units out and 315 * tan(22.5 degrees) to the side.
-  """
+  shapes: Html = """
     <g fill="none" stroke="#000" pointer-events="none">
-    <path d="M-315,-130 315,130 M-315,130 315,-130 M-130,-315 130,315 M130,-315 -130,315" opacity="0.3"/>
+    <path d="{borders(fit.profile)}" opacity="0.3"/>
     <rect x="{box.x}" y="{box.y}" stroke-width="3"
     width="{box.width}" height="{box.height}"/>
     <polygon points="{reach.join(" ")}" stroke-width="3" stroke-dasharray="9 6"/>
-    </g>
+    {rest}</g>
     <g font-size="22" text-anchor="middle">{labels}</g>
     """
+
+  Marks { view: frame.view(), shapes }
 }
 
-// Labels go around the grid, and those at its sides are turned to fit.
-fn label(direction: Direction, shown: Profile) -> Html {
-  place = if direction.y == 0 {
-    "translate({direction.x * 330} 0) rotate({direction.x * 90})"
+fn rest_mark(at: Point) -> Html {
+  "<circle class='rest-point' cx='{at.x}' cy='{at.y}' r='6' fill='#fff' stroke-width='3'/>"
+}
+
+// Four lines through the origin, each at 22.5 degrees to an axis.
+fn borders(shown: Profile) -> Text {
+  origin = point_of(shown.origin())
+
+  // From the center, they end at the grid's edge. From a rest point, they run between the labels
+  // and out of any view, at a slope of just 29/70, which leaves each square's middle on its own
+  // side.
+  (far, near) = if shown.rest_point is none { (edge, 130) } else { (770, 319) }
+  ends = [(far, near), (far, -near), (near, far), (-near, far)]
+  ends.map(((x, y)) => "M{origin.x - x},{origin.y - y} {origin.x + x},{origin.y + y}").join(" ")
+}
+
+// The box that the labels go around. It holds the grid, and is at least as far from the origin as
+// the grid's edge is from the center. So each label fits between its own direction's borders, even
+// for a hand that rests near the rim.
+data Frame { origin: Point }
+
+// How far the frame is from the origin: to the left or up for -1, and to the right or down for 1.
+fn Frame.across(self, way: Int) -> Int { max(edge - way * @origin.x, edge) }
+fn Frame.down(self, way: Int) -> Int { max(edge - way * @origin.y, edge) }
+
+const label_height = 45
+
+fn Frame.view(self) -> Rectangle {
+  Rectangle {
+    x: @origin.x - @across(-1) - label_height,
+    y: @origin.y - @down(-1) - label_height,
+    width: @across(-1) + @across(1) + 2 * label_height,
+    height: @down(-1) + @down(1) + 2 * label_height,
+  }
+}
+
+// A label's middle stays this far from the frame's corners, so that all of it is in view.
+const corner_gap = 85
+
+// A label goes where its direction's middle meets the frame, and is turned to fit at the sides.
+fn label(direction: Direction, shown: Profile, frame: Frame) -> Html {
+  across = frame.across(direction.x)
+  down = frame.down(direction.y)
+  place = if direction.y == 0 or (direction.x != 0 and across < down) {
+    x = frame.origin.x + direction.x * (across + 15)
+    y = frame.origin.y + direction.y * min(across, down - corner_gap)
+    "translate({x} {y}) rotate({direction.x * 90})"
   } else {
-    "translate({direction.x * 230} {direction.y * 338 + 8})"
+    x = frame.origin.x + direction.x * min(down, across - corner_gap)
+    y = frame.origin.y + direction.y * (down + 23) + 8
+    "translate({x} {y})"
   }
 
   "<text transform='{place}'>{summary.name_of(direction, shown)}</text>"

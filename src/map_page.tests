@@ -22,14 +22,18 @@ fn marks_drawn(zone: Zone, locked: [Direction], steps: [Int]) -> Picture {
   })
 
   samples = Samples { resting: [Position { x: 0, y: 0 }], reaching }
-  fit = fitting.fit(samples, Choices { top_speed: 600, locked, zone })
+  marks_of(fitting.fit(samples, Choices { top_speed: 600, locked, zone }))
+}
+
+fn marks_of(fit: Fit) -> Picture {
   response = Response(fit.profile, still_field)
   marks = marks_for(fit, response, comparison.compare(response))
   read_page(picture("", [], marks).text()).pictures[0]
 }
 
 fn square_drawn(x: grid.Coordinate, y: grid.Coordinate) -> Area {
-  page = picture("", [square(Position { x, y }, "#ffffff", "")], "")
+  unmarked = Marks { view: square_of(Position { x, y }), shapes: "" }
+  page = picture("", [square(Position { x, y }, "#ffffff", "")], unmarked)
   read_page(page.text()).pictures[0].squares[0].area
 }
 
@@ -106,3 +110,62 @@ test "the borders are drawn halfway between the directions" {
   expect bearings.size == 8
   for at, degrees in bearings { expect (degrees - (45.0 * F64(at) - 157.5)).abs() < 0.2 }
 }
+
+// No zone holds the rim, so no rest point is on it.
+type Resting = Int where -30 <= it <= 30
+
+// A fit for someone who rests at (x, y), and reaches the rim along the middle of each direction.
+fn fit_from(x: Resting, y: Resting) -> Fit {
+  zone = Zone { left: max(-x, 0), right: max(x, 0), up: max(-y, 0), down: max(y, 0) }
+  samples = Samples { resting: [Position { x, y }], reaching: rim_from(x, y) }
+  fitting.fit(samples, Choices { top_speed: 600, zone, from_rest: true })
+}
+
+fn rim_from(x: Resting, y: Resting) -> List<Position> {
+  Direction.all.map(direction => {
+    var at = Position { x, y }
+    while at.x.abs() < 31 and at.y.abs() < 31 {
+      at = Position { x: at.x + direction.x, y: at.y + direction.y }
+    }
+
+    at
+  })
+}
+
+fn check_marks_from(x: Resting, y: Resting) {
+  drawn = marks_of(fit_from(x, y))
+  rest = square_drawn(x, y).middle()
+  expect drawn.rings == [rest]
+  expect drawn.reach == rim_from(x, y).map(at => square_drawn(at.x, at.y).middle())
+
+  // The borders cross at the rest point, and divide all that's in view.
+  view = drawn.view else panic("a picture has a view")
+  for line in drawn.borders.chunks(2) {
+    expect line[0].x + line[1].x == 2 * rest.x and line[0].y + line[1].y == 2 * rest.y
+    expect not line.any(end => view.has(end))
+  }
+
+  expect view.has(Spot { x: -315, y: -315 }) and view.has(Spot { x: 315, y: 315 })
+  for each in drawn.labels {
+    expect view.has(each.spot) and max(each.spot.x.abs(), each.spot.y.abs()) > 315
+  }
+
+  // Each square is between the same borders as the name of its direction, and no other name.
+  for position in grid.all_positions() {
+    spot = Spot { x: position.x * 10, y: position.y * 10 }
+    if spot == rest { continue }
+    expect drawn.labels_with(spot)
+      == [seen_direction(Spot { x: spot.x - rest.x, y: spot.y - rest.y })]
+  }
+}
+
+test "the marks start from the rest point" (x: Resting, y: Resting) {
+  set_time_limit(120s)
+  check_marks_from(x, y)
+}
+
+test "the marks are right for a rest point at the center or next to the rim" {
+  check_marks_from(each(-30, 0, 30), each(-30, 0, 30))
+}
+
+expect marks_drawn(lopsided, [], to_the_rim).rings == []

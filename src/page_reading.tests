@@ -15,6 +15,7 @@ pub data Picture {
   borders: List<Spot> = [],  // two ends for each line
   reach: List<Spot> = [],
   labels: List<Label> = [],
+  rings: List<Spot> = [],
 }
 
 // `legend` has a color and its words for each item, and `rows` are the table's.
@@ -27,6 +28,20 @@ pub data Page {
 pub fn Area.middle(self) -> Spot { Spot { x: (@left + @right) / 2, y: (@top + @bottom) / 2 } }
 
 pub fn Area.has(self, spot: Spot) -> Bool { @left < spot.x < @right and @top < spot.y < @bottom }
+
+// The labels that no border separates from a spot.
+pub fn Picture.labels_with(self, spot: Spot) -> List<Text> {
+  beside = @labels.filter(label => {
+    @borders.chunks(2).all(line => side_of(line, spot) == side_of(line, label.spot))
+  })
+
+  beside.map(label => label.text)
+}
+
+fn side_of(line: [Spot], spot: Spot) -> Int {
+  [from, to] = line else panic("a line has two ends")
+  ((to.x - from.x) * (spot.y - from.y) - (to.y - from.y) * (spot.x - from.x)).sign()
+}
 
 fn attribute(tag: Tag, name: Str) -> Str { tag.get(name) else panic("the tag has that attribute") }
 
@@ -62,6 +77,7 @@ fn Picture.add_shape(edit self, tag: Tag) {
     }
     "path" => @borders.append(spots_in(attribute(tag, "d")))
     "polygon" => @reach.append(spots_in(attribute(tag, "points")))
+    "circle" => @rings.append(spots_in("{attribute(tag, "cx")},{attribute(tag, "cy")}"))
     "text" => {
       [x, y, ..] = numbers_in(attribute(tag, "transform")) else panic("a label has a place")
       @labels.push(Label { spot: Spot { x, y } })
