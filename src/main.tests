@@ -8,7 +8,7 @@ import tasks
 import unix { SignalKind }
 import ./grid { Position, Reading, Velocity }
 import ./old_module { OldModule }
-import ./page_reading { Area, Page, Spot, read_page }
+import ./page_reading { Area, Page, Picture, Spot, read_page }
 
 const resting: [u8] = embed "../example/resting.csv"
 const reaching: [u8] = embed "../example/reaching.csv"
@@ -804,5 +804,85 @@ test "a fit from the rest point that's refused writes nothing" with scenarios {
     expect run_command(fit_from_rest)
       == refusal(1, "reaching.csv has no samples away from the rest point")
     expect read_file("sam/proposal.json") is none and read_file("sam/map.html") is none
+  })
+}
+
+test "every picture of a fit from the rest point has its marks" with scenarios {
+  with_tool(() => {
+    write_lean()
+    expect run_command(fit_lean).exit_code == 0
+    page = sam_page()
+    expect page.pictures.map(picture => picture.caption) == ["What changes", "Aim", "Before", "Now"]
+    for picture in page.pictures {
+      expect picture.rings == [Spot { x: -60, y: 30 }]
+      expect picture.borders == page.pictures[0].borders
+        and picture.labels == page.pictures[0].labels
+      expect picture.reach.map(spot => "{spot.x},{spot.y}").join(" ")
+        == "-60,-130 60,-90 100,30 50,140 -60,150 -190,160 -310,30 -210,-120"
+    }
+
+    expect file_text("sam/map.html").contains("<p>Rest point, in steps: 6 left, 3 down.</p>")
+    expect page.legend.last()?.1 == "Turned by more than 22.5 degrees: 300."
+  })
+}
+
+fn heading_of(velocity: (Int, Int)) -> F64 { F64(velocity.1).atan2(F64(velocity.0)).to_degrees() }
+
+fn spot_at(index: Int) -> Spot { Spot { x: index % 63 * 10 - 310, y: index / 63 * 10 - 310 } }
+
+// Compares the arrows that the key gives these words with the velocities at the reach's corners.
+fn check_arrows(page: Page, aim: Picture, words: Str, velocities: [(Int, Int)]) {
+  (sample, _) = page.key.first_where(((_, text)) => text.ends_with(words))
+    else panic("the key explains each arrow")
+
+  // Before it's turned, it points to the right from its tail.
+  expect sample.shape.max_by(spot => spot.x)?.y == 0 and sample.shape.all(spot => spot.x >= 0)
+
+  var drawn = aim.arrows.filter(arrow => arrow.shape == sample.shape)
+  for corner in aim.reach {
+    velocity = velocities[(corner.y / 10 + 31) * 63 + corner.x / 10 + 31]
+    if velocity == (0, 0) { continue }
+    arrow = drawn.remove(0)
+    expect arrow.tail == corner and (arrow.degrees - heading_of(velocity)).abs() < 0.06
+  }
+
+  expect drawn.is_empty()
+}
+
+test "the map shows the aim and the locks that steer once it's approved" with scenarios {
+  set_time_limit(120s)
+  has_tiny_reach = each(false, true)
+  with_tool(() => {
+    if has_tiny_reach {
+      // The old curve is still at most corners, and a lock keeps the left one still.
+      write_samples("132,128", "124,128")
+      approve_fit("{fit_from_rest} --lock left --resting-zone 0 2 0 0")
+    } else {
+      write_lean()
+      approve_fit(fit_lean)
+    }
+
+    before = velocities_from("old-curve")
+    after = velocities_from("steer sam")
+    page = sam_page()
+    aim = page.pictures[1]
+    var turned = List<Spot>()
+    for at in 0..3969 {
+      spot = spot_at(at)
+      turn = (heading_of(before[at]) - heading_of(after[at])).abs()
+      if before[at] != (0, 0) and after[at] != (0, 0) and 22.5 < turn < 337.5 { turned.push(spot) }
+      if not aim.boxes[0].has(spot) and aim.labels_with(spot)[0].ends_with("(locked)") {
+        expect after[at] == before[at]
+      }
+    }
+
+    (color, words) = page.legend.last() else panic("a map has a legend")
+    expect words == "Turned by more than 22.5 degrees: {turned.size}."
+    expect aim.squares.map(square => square.area.middle()) == turned
+    expect aim.squares.all(square => square.fill == color)
+
+    check_arrows(page, aim, "before.", before)
+    check_arrows(page, aim, "now.", after)
+    expect (aim.arrows.size < 16) == has_tiny_reach
   })
 }

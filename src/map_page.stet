@@ -24,6 +24,12 @@ pub fn render(fit: Fit, response: Response, cells: [Cell], overview: Summary) ->
   changes = picture("What changes", cells.map(cell => change_square(cell, fastest)), marks)
   before = cells.map(cell => speed_square(cell.position, cell.before, fastest))
   after = cells.map(cell => speed_square(cell.position, cell.after, fastest))
+  aim: Html = if overview.turned_count is some(count) {
+    aim_section(count, cells, reach_cells(fit, response, cells), marks)
+  } else {
+    ""
+  }
+
   rest_note = if fit.profile.rest_point is none {
     ""
   } else {
@@ -44,7 +50,7 @@ pub fn render(fit: Fit, response: Response, cells: [Cell], overview: Summary) ->
     {changes}
     <ul>{overview.counts.map(((change, count)) => legend_item(change, count))}</ul>
     <p>A deeper blue or orange is a bigger change. Even the smallest shows, as a pale speck.</p>
-    <h2>Speed</h2>
+    {aim}<h2>Speed</h2>
     <p>White is still, and the darkest green is {fastest} pixels a second.</p>
     <div class="pair">{picture("Before", before, marks)}{picture("Now", after, marks)}</div>
     <h2>In numbers</h2>
@@ -53,6 +59,61 @@ pub fn render(fit: Fit, response: Response, cells: [Cell], overview: Summary) ->
     <p>Nothing changes until you say so. If it does, run <code>joyfit approve</code> with your folder
     and this code: <strong id="code">{approval.code_of(response)}</strong></p>
     </html>
+    """
+}
+
+fn aim_section(turned_count: Int, cells: [Cell], corners: [Cell], marks: Marks) -> Html {
+  turned = cells.filter(cell => cell.is_turned_far())
+  squares = turned.map(cell => square(cell.position, turned_fill, summary.turned_label))
+  arrows = corners.flat_map(cell => {
+    [arrow(:before, cell.position, cell.before), arrow(:now, cell.position, cell.after)]
+  })
+
+  // The other squares are blank, so the grid needs an outline.
+  shapes: Html = """
+    {marks.shapes}
+    <rect x="{-edge}" y="{-edge}" width="{2 * edge}" height="{2 * edge}" fill="none" stroke="#767676"/>
+    {arrows}
+    """
+
+  """
+    <h2>Aim</h2>
+    {picture("Aim", squares, Marks { ..marks, shapes })}
+    <ul><li>{swatch(turned_fill)} {summary.turned_label}: {turned_count}.</li>
+    {Arrow.all.map(kind => arrow_key(kind))}</ul>
+    <p>The arrows start at the corners of your reach. Where the pointer is still, there's no arrow.</p>
+
+    """
+}
+
+// It's pale, so that the arrows show on it.
+const turned_fill = "#c9a7f0"
+
+// Each shape starts at 0,0 and points to the right. The thin one is longer, so that both show where
+// the heading hasn't changed.
+table Arrow | shape: Str                               | fill: Str | looks: Str {
+  before    | "M0,0 56,0 M46,-7 56,0 46,7"             | "none"    | "A long, thin arrow"
+  now       | "M0,-3 22,-3 22,-9 38,0 22,9 22,3 0,3 Z" | "#3b1378" | "A short, thick arrow"
+}
+
+const longest_arrow = 56
+
+fn arrow(kind: Arrow, position: Position, velocity: Velocity) -> Html {
+  if velocity == grid.still { return "" }
+
+  tail = point_of(position)
+  degrees = F64(velocity.y).atan2(F64(velocity.x)).to_degrees()
+  """
+    <path class="arrow" transform="translate({tail.x} {tail.y}) rotate({degrees.to_fixed(1)})"
+    d="{kind.shape}" fill="{kind.fill}" stroke="#000" stroke-width="1.5"/>
+    """
+}
+
+fn arrow_key(kind: Arrow) -> Html {
+  sample = arrow(kind, grid.center, Velocity { x: 1, y: 0 })
+  """
+    <li><svg width="60" height="20" viewBox="-2 -10 60 20">{sample}</svg>
+    {kind.looks} is the pointer's heading {kind.name}.</li>
     """
 }
 
@@ -160,9 +221,13 @@ fn square(position: Position, fill: Str, tip: Str) -> Html {
 }
 
 fn legend_item(change: Change, count: Int) -> Html {
+  "<li>{swatch(color_of(change).tint(100))} {count} {change.label}</li>"
+}
+
+fn swatch(fill: Str) -> Html {
   """
-    <li><svg class="swatch" viewBox="0 0 1 1"><rect width="1" height="1"
-    fill="{color_of(change).tint(100)}"/></svg> {count} {change.label}</li>
+    <svg class="swatch" viewBox="0 0 1 1"><rect width="1" height="1"
+    fill="{fill}"/></svg>
     """
 }
 
@@ -206,8 +271,12 @@ fn reach_corners(fit: Fit, response: Response, cells: [Cell]) -> List<Point> {
     }
   }
 
+  reach_cells(fit, response, cells).map(cell => point_of(cell.position))
+}
+
+fn reach_cells(fit: Fit, response: Response, cells: [Cell]) -> List<Cell> {
   fit.reaches.map(measured => {
-    point_of(comparison.at_reach(cells, response, measured.direction, measured.reach).position)
+    comparison.at_reach(cells, response, measured.direction, measured.reach)
   })
 }
 
@@ -219,7 +288,7 @@ fn marks_for(fit: Fit, response: Response, cells: [Cell]) -> Marks {
   proved require response.profile == fit.profile and cells == comparison.compare(response)
 
   origin = point_of(fit.profile.origin())
-  frame = Frame { origin }
+  frame = Frame { origin, gap: if fit.profile.rest_point is none { 0 } else { longest_arrow } }
   box = box_around(fit.profile.zone)
   reach = reach_corners(fit, response, cells).map(corner => "{corner.x},{corner.y}")
   labels = Direction.all.map(direction => label(direction, fit.profile, frame))
@@ -256,12 +325,12 @@ fn borders(shown: Profile) -> Text {
 
 // The box that the labels go around. It holds the grid, and is at least as far from the origin as
 // the grid's edge is from the center. So each label fits between its own direction's borders, even
-// for a hand that rests near the rim.
-data Frame { origin: Point }
+// for a hand that rests near the rim. The gap around the grid is for arrows that start on the rim.
+data Frame { origin: Point, gap: Int }
 
 // How far the frame is from the origin: to the left or up for -1, and to the right or down for 1.
-fn Frame.across(self, way: Int) -> Int { max(edge - way * @origin.x, edge) }
-fn Frame.down(self, way: Int) -> Int { max(edge - way * @origin.y, edge) }
+fn Frame.across(self, way: Int) -> Int { max(edge + @gap - way * @origin.x, edge) }
+fn Frame.down(self, way: Int) -> Int { max(edge + @gap - way * @origin.y, edge) }
 
 const label_height = 45
 

@@ -7,6 +7,9 @@ pub data Area { left: Int, top: Int, right: Int, bottom: Int }
 pub data Square { area: Area, fill: Text, tip: Text = "" }
 pub data Label { spot: Spot, text: Text = "" }
 
+// `degrees` is how far the shape is turned clockwise.
+pub data Arrow { tail: Spot, degrees: F64, shape: List<Spot> }
+
 pub data Picture {
   caption: Text = "",
   view: Area? = none,
@@ -16,12 +19,15 @@ pub data Picture {
   reach: List<Spot> = [],
   labels: List<Label> = [],
   rings: List<Spot> = [],
+  arrows: List<Arrow> = [],
 }
 
-// `legend` has a color and its words for each item, and `rows` are the table's.
+// `legend` has a color and its words for each item, and `key` has the same for arrows. `rows` are
+// the table's.
 pub data Page {
   pictures: List<Picture> = [],
   legend: List<(Text, Text)> = [],
+  key: List<(Arrow, Text)> = [],
   rows: List<List<Text>> = [],
 }
 
@@ -62,13 +68,21 @@ fn area_of(tag: Tag) -> Area {
   area_from(["x", "y", "width", "height"].flat_map(name => numbers_in(attribute(tag, name))))
 }
 
+fn arrow_of(tag: Tag) -> Arrow {
+  (place, some(turn)) = attribute(tag, "transform").cut_text("rotate(") else panic("it's turned")
+  degrees = turn.trim_suffix(")").to_float() else panic("a turn is a number")
+  Arrow { tail: spots_in(place)[0], degrees, shape: spots_in(attribute(tag, "d")) }
+}
+
 fn Picture.add_shape(edit self, tag: Tag) {
+  if tag.get("class") == "arrow" { return @arrows.push(arrow_of(tag)) }
+
   // Anything else that was transformed wouldn't be where its numbers say.
   expect tag.name == "text" or tag.get("transform") is none
 
   match tag.name {
     "svg" => @view = area_from(numbers_in(attribute(tag, "viewbox")))
-    "rect" => if tag.get("fill") is some(fill) {
+    "rect" => if tag.get("fill") is some(fill) and fill != "none" {
       // A square that came after the marks would hide them.
       expect @boxes.is_empty() and @reach.is_empty()
       @squares.push(Square { area: area_of(tag), fill })
@@ -108,16 +122,22 @@ pub fn read_page(source: Str) -> Page {
         if tag.name == "rect" { page.legend.push((attribute(tag, "fill"), "")) }
         if tag.name == "tr" { page.rows.push([]) }
         if tag.name is "li" | "th" | "td" { inside = tag.name }
+        if tag.get("class") == "arrow" {
+          page.key.push((arrow_of(tag), ""))
+          inside = "key"
+        }
       }
       :text(text) => if edit picture is some(open) {
         open.add_text(inside, text)
       } else if inside == "li" {
         page.legend[page.legend.size - 1].1.add(text.trim())
+      } else if inside == "key" {
+        page.key[page.key.size - 1].1.add(text.trim())
       } else if inside is "th" | "td" {
         page.rows[page.rows.size - 1].push(text)
       }
       :end(name) => {
-        if name == inside { inside = "" }
+        if name == inside or name == "li" { inside = "" }
         if name == "figure" {
           page.pictures.push(picture.take() else panic("a figure was open"))
         }
