@@ -44,8 +44,8 @@ pub fn Cell.is_turned_far(self) -> Bool {
 // It's a right angle or more, or else twice the angle is past 45 degrees, where the sine overtakes
 // the cosine. Both are scaled here by the two speeds.
 spec fn are_far_apart(one: Velocity, other: Velocity) -> Bool {
-  cosine = one.x * other.x + one.y * other.y
-  sine = (one.x * other.y - one.y * other.x).abs()
+  cosine = Int(one.x) * other.x + Int(one.y) * other.y
+  sine = (Int(one.x) * other.y - Int(one.y) * other.x).abs()
   one != grid.still
     and other != grid.still
     and (cosine <= 0 or 2 * sine * cosine > cosine * cosine - sine * sine)

@@ -83,3 +83,27 @@ pub proof fn a_push_moves_the_pointer(
     }
   }
 }
+
+// If the rest point is the center, --from-rest changes no velocity.
+pub proof fn resting_at_the_center_changes_nothing(
+  samples: Samples,
+  choices: Choices,
+  plain_fit: Fit,
+  rested_fit: Fit,
+  plain: Response,
+  rested: Response,
+  position: Position,
+) {
+  require fitting.fit(samples, Choices { ..choices, from_rest: false }) returns one
+    and one == plain_fit
+  require fitting.fit(samples, Choices { ..choices, from_rest: true }) returns other
+    and other == rested_fit
+  require plain.profile == plain_fit.profile, rested.profile == rested_fit.profile
+  require plain.old_field == rested.old_field
+  require rested.profile.rest_point == grid.center
+
+  claim rested.at(position) == plain.at(position)
+
+  prove rested_fit.reaches == plain_fit.reaches
+  prove rested.profile.curves == plain.profile.curves
+}
