@@ -47,6 +47,7 @@ fn listing_of(response: Response) -> Text {
   var listing = ""
   positions = grid.all_positions()
   for at, position in positions {
+    // So far, the listing has a line for each position that has been passed.
     invariant lists(listing, response, positions[..at])
 
     line = line_of(response.old_field.at(position), response.at(position))

@@ -104,6 +104,5 @@ pub proof fn resting_at_the_center_changes_nothing(
 
   claim rested.at(position) == plain.at(position)
 
-  prove rested_fit.reaches == plain_fit.reaches
   prove rested.profile.curves == plain.profile.curves
 }
