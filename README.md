@@ -34,6 +34,21 @@ center. As on a screen, y grows downward.
 | `--top-speed N` | The fastest that the pointer may go, in pixels a second. It's required. |
 | `--lock DIRECTION` | A direction that keeps the old curve, such as `up` or `down-left`. Repeat it for more. The old curve goes up to 600, so a lock needs a top speed of about that. |
 | `--resting-zone LEFT RIGHT UP DOWN` | How far the resting zone extends, from 0 to 30 steps of four counts. By default it's one step beyond the resting samples. |
+| `--from-rest` | Aims the pointer from where the hand rests, and not from the stick's center. |
+
+## If your hand rests off-center
+Use `--from-rest` if the pointer veers toward the side where your hand rests, as when a push
+straight up goes up and to the right. Your *rest point* is the median x and the median y of the
+resting samples. The eight directions then start there, and in an unlocked one the pointer heads
+along the line from there to the stick. A locked direction keeps its old heading as well as its
+speed. A `--resting-zone` has to hold the rest point.
+
+The map marks the rest point with a ring, and gains a picture, "Aim". That colors the positions
+that are turned by more than 22.5 degrees, and has arrows for the old and new headings.
+
+**The option has a limit.** The resting zone still holds the center, so that letting go stops the
+pointer. A push back toward the center therefore moves nothing until it's past the zone. A hand that
+can't get that far needs the stick remounted.
 
 ## Steering
 `steer` and `old-curve` answer each line `X,Y` with a velocity in pixels a second. Reading the
@@ -55,16 +70,19 @@ The exit code is 1 for a refusal or a garbled reading, and 2 for a bad option, o
 that can't be used.
 
 ## What's proved
+The *origin* is the stick's center, or with `--from-rest` the rest point.
+
 **The pointer,** for any tables, and whatever velocities the old curve gives:
 - A position inside the resting zone doesn't move the pointer, and nor does the center.
 - Outside that zone, a locked direction gives exactly the old velocity. A direction is the
-  positions less than 22.5 degrees from its line.
+  positions less than 22.5 degrees from its line, which starts at the origin.
 - No position is faster than the top speed, diagonals included.
 - Locks and a top speed are refused together exactly when they can't both be kept. The refusal has
   a lock that's at fault, and the lowest top speed that would do.
-- An unlocked direction goes the way that the stick does, with each axis rounded toward zero. Its
-  speed is its table's along its middle, and elsewhere between that and its neighbor's. How it's
-  shared between the two is only tested. No position panics.
+- An unlocked direction goes the way that the stick is pushed from the origin, with each axis
+  rounded toward zero, and never against it. Its speed is its table's along its middle, and
+  elsewhere between that and its neighbor's. How it's shared between the two is only tested. No
+  position panics.
 - The old velocities are the answers that the C side gave when it was asked about every position,
   each kept for its own position. That those are the old curve's is only tested.
 
@@ -75,6 +93,8 @@ position's old velocity, and the code's lookups are proved to agree with them.
 - The proposal that's saved has the top speed, locks and zone that were given as options.
 - Its samples are all the rows of the two files, each where the C side centered it.
 - A default zone holds the center and every resting sample, with just one step to spare.
+- There's a rest point exactly when `--from-rest` was given. It's the median of the resting samples
+  on each axis, and is inside the zone. If it's the center, the option changes no velocity.
 - A direction's reach is the median distance of its own reaching samples from the zone. With none,
   it's the mean of the nearest measured reach on each side. Either stops at the rim.
 - An unlocked direction's table never falls, and gets to the top speed at that reach. So a push
@@ -86,6 +106,9 @@ position's old velocity, and the code's lookups are proved to agree with them.
 
 **The map,** as far as the numbers that it's drawn from. Turning those into HTML is only tested.
 - The comparison covers every position, and calls one unchanged exactly when it is.
+- The test for a turned position passes exactly when both velocities move the pointer and are more
+  than 22.5 degrees apart. Counting and coloring those positions is only tested, as are the ring,
+  the borders, the arrows and where the names go.
 - The zone's box covers the squares of the resting zone, and no part of any other.
 - The reach line has a corner on the middle of each direction, in the first square that's as far as
   its reach.
@@ -124,10 +147,11 @@ Besides what's named above, these are tested: centering, the names of options an
 summary and the messages, making a file's path from its name, that `approve` and `steer` go ahead
 once a code matches, and fitting or approving through crashes or beside another run.
 
-Tests read the map back from its HTML. They check its marks for generated zones, reaches and locks,
-and compare each square of the example's map with what `steer` and `old-curve` print. No test shows
-the page in a browser. A script checks the spec's three rules on all 65,536 raw readings, through
-the built program, and works out the approval code from what that printed.
+Tests read the map back from its HTML. They check its marks for generated zones, reaches, locks and
+rest points, and compare squares and arrows with what `steer` and `old-curve` print. No test shows
+the page in a browser. A script checks the spec's three rules and the heading on all 65,536 raw
+readings, through the built program, with and without `--from-rest`. It also works out the approval
+code from what that printed.
 
 Steering's output and its timing are compared with a plain model, on generated lines, parts of lines
 and pauses. Scripts send the built program a silence, a SIGTERM and a line of 200 MB.
