@@ -72,7 +72,8 @@ fn aim_section(turned_count: Int, cells: [Cell], corners: [Cell], marks: Marks) 
   // The other squares are blank, so the grid needs an outline.
   shapes: Html = """
     {marks.shapes}
-    <rect x="{-edge}" y="{-edge}" width="{2 * edge}" height="{2 * edge}" fill="none" stroke="#767676"/>
+    <rect x="{-edge}" y="{-edge}" width="{2 * edge}" height="{2 * edge}"
+    fill="none" stroke="#767676"/>
     {arrows}
     """
 
@@ -81,7 +82,8 @@ fn aim_section(turned_count: Int, cells: [Cell], corners: [Cell], marks: Marks) 
     {picture("Aim", squares, Marks { ..marks, shapes })}
     <ul><li>{swatch(turned_fill)} {summary.turned_label}: {turned_count}.</li>
     {Arrow.all.map(kind => arrow_key(kind))}</ul>
-    <p>The arrows start at the corners of your reach. Where the pointer is still, there's no arrow.</p>
+    <p>The arrows start at the corners of your reach. Where the pointer is still, there's no
+    arrow.</p>
 
     """
 }
