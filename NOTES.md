@@ -1,7 +1,12 @@
 # Notes
 
 ## Open questions
-None.
+`--min-speed` is to raise every slow push past the resting zone, but that clashes with two rules
+below. The rules win.
+- Should a lock give way to the minimum? Today it doesn't (rule 2), so a small push in a locked
+  direction still crawls.
+- Should a minimum above the top speed be refused? Today it's accepted, and saved and shown as it
+  was typed, but every unlocked push goes at the top speed (rule 3).
 
 ## Rules that must always hold
 1. While the stick is inside my resting zone, the pointer doesn't move.
@@ -18,6 +23,8 @@ None.
    stops a moving pointer.
 10. The centering never changes. The approval doesn't cover it.
 11. If my rest point is the center, `--from-rest` changes no velocity.
+12. `--min-speed` never slows my pointer.
+13. Where the same fit without `--min-speed` goes at least that fast, the option changes nothing.
 
 ## Other rules that a user would notice
 - Directions start from the stick's center, as in the old module, or with `--from-rest` from the
@@ -48,8 +55,12 @@ None.
 - Only a straight push is sure of the top speed. Away from the middle of an unlocked direction, its
   speed eases toward its neighbor's.
 - Beside a lock, a push too small to move the old curve may stay still, even outside the resting
-  zone.
+  zone, unless the fit has a minimum speed.
 - The top speed is from 2 to 32,767, and limits the length of the velocity, not each axis.
+- The minimum speed is from 2 to 32,767 too. It's compared with the speed after easing, and before
+  that's shared between x and y. So rounding can leave a velocity a little short of it.
+- The minimum changes no zone, reach or table. Only a fit that has one shows it, straight after the
+  top speed.
 - The approval code is only on the map, and may be typed in either case.
 - `fit` writes proposal.json and map.html, and `approve` writes approved.json. A new fit leaves the
   approved one in use, and `steer` reads it once, as it starts.
