@@ -11,6 +11,7 @@ pub type Speed = Int where 0 <= it <= fastest
 // Any slower, and a diagonal would round to no movement.
 pub const slowest = 2
 pub type TopSpeed = Int where slowest <= it <= fastest
+pub type MinSpeed = Int where slowest <= it <= fastest
 
 // A speed for each push beyond the resting zone, from 0 up.
 pub type Table = List<Speed> where it.size == resting_zone.max_push + 1
@@ -18,11 +19,13 @@ pub type Table = List<Speed> where it.size == resting_zone.max_push + 1
 pub type Curve = locked | fitted(Table)
 
 // `curves` is in the order of Direction.all. Only a fit with --from-rest has a rest point.
+// `min_speed` is as the user chose it, so it may be above the top speed.
 pub data Profile {
   zone: Zone,
   top_speed: TopSpeed,
   curves: List<Curve>,
   rest_point: Position? = none,
+  min_speed: MinSpeed? = none,
 }
   where curves.size == 8,
     curves.all(curve => curve.stays_within(top_speed)),
@@ -35,6 +38,20 @@ fn Curve.stays_within(self, top_speed: Int) -> Bool {
     :locked => true
     :fitted(speeds) => speeds.all(speed => speed <= top_speed)
   }
+}
+
+// What the minimum makes of a speed. Claims use this and not `raise`, so that a slip there can't
+// change a rule as well.
+pub spec fn Profile.raised(self, speed: Int) -> Int {
+  if @min_speed is some(minimum) and speed < minimum { min(minimum, @top_speed) } else { speed }
+}
+
+// Brings a slow speed up to the minimum, but never past the top speed.
+pub fn Profile.raise(self, speed: Speed) -> Speed {
+  claim if speed <= @top_speed { result == @raised(speed) }
+
+  minimum = @min_speed else return speed
+  max(speed, min(minimum, @top_speed))
 }
 
 // Where the directions start.

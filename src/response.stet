@@ -125,10 +125,11 @@ pub fn Response.at(self, position: Position) -> Velocity {
   // Outside it, locked directions give exactly the old output.
   claim if is_kept(@profile, position) { result == @old_field.listed(position) }
 
-  // The other directions follow the push from the origin, at the speeds in their tables.
+  // The other directions follow the push from the origin, at the speeds in their tables, or at
+  // the minimum where those are slower.
   claim if not @profile.zone.holds(position) and not is_kept(@profile, position) {
     any speed: Speed {
-      goes_at(result, @profile.aim(position), speed) and @is_eased(speed, position)
+      goes_at(result, @profile.aim(position), @profile.raised(speed)) and @is_eased(speed, position)
     }
   }
 
@@ -151,7 +152,7 @@ pub fn Response.at(self, position: Position) -> Velocity {
   direction = compass.direction_of(aim) else panic("the zone holds the origin")
   match @profile.curve(direction) {
     :locked => @old_field.at(position)
-    :fitted(speeds) => velocity_toward(aim, @blended_speed(speeds, position))
+    :fitted(speeds) => velocity_toward(aim, @profile.raise(@blended_speed(speeds, position)))
   }
 }
 

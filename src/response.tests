@@ -118,3 +118,35 @@ test "a lock is too fast only for what it keeps from the rest point" {
   expect Response(resting_at(6, 4, 9), old_field) fails LockTooFast { direction: :right, speed: 99 }
   expect Response(resting_at(0, 0, 9), old_field).at(fast).speed() <= 9
 }
+
+fn with_minimum(min_speed: profile.MinSpeed?) -> Response {
+  Response(Profile { ..right_locked(600), min_speed }, old_module.old_field())
+}
+
+test "a slow push goes at the minimum, and the zone stays still" {
+  response = with_minimum(60)
+  expect response.pair(0, -2) == (0, 0)
+  expect response.pair(0, -3) == (0, -60)
+  expect response.pair(0, -4) == (0, -100)
+  expect response.pair(-5, 5) == (-42, 42)
+}
+
+test "the minimum is compared with the speed after easing" {
+  // Up-left's table gives 120 here, and easing toward up's 600 makes that 312.
+  eased = with_minimum(none).pair(-6, -12)
+  expect eased == (-139, -279)
+  expect with_minimum(each(121, 311, 312)).pair(-6, -12) == eased
+  expect with_minimum(314).pair(-6, -12) == (-140, -280)
+}
+
+test "a lock wins over the minimum, but the push beside it is raised" {
+  response = with_minimum(100)
+  expect response.pair(7, 0) == (41, 0)
+  expect response.pair(7, -3) == (91, -39)
+}
+
+test "the top speed wins over the minimum" {
+  response = with_minimum(each(600, 601, 32767))
+  expect response.pair(0, -3) == (0, -600) and response.pair(0, -31) == (0, -600)
+  expect response.pair(-5, 5) == (-424, 424)
+}
