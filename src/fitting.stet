@@ -1,7 +1,7 @@
 // Fits a profile to the user's samples and choices.
 import ./compass { Direction }
 import ./grid { Position }
-import ./profile { Curve, Profile, Speed, Table, TopSpeed }
+import ./profile { Curve, MinSpeed, Profile, Speed, Table, TopSpeed }
 import ./resting_zone { Zone }
 
 pub data Choices {
@@ -9,6 +9,7 @@ pub data Choices {
   locked: List<Direction> = [],
   zone: Zone? = none,
   from_rest: Bool = false,
+  min_speed: MinSpeed? = none,
 }
 
 // Each reaching sample is a place where the user held a comfortable full push.
@@ -151,6 +152,7 @@ pub fn fit(samples: Samples, choices: Choices) -> Fit {
   // The user's choices reach the profile unchanged.
   claim if succeeds {
     result.profile.top_speed == choices.top_speed
+      and result.profile.min_speed == choices.min_speed
       and (choices.zone is none or choices.zone == result.profile.zone)
       and every direction: Direction {
         result.profile.locks(direction) == choices.locked.has(direction)
@@ -218,7 +220,13 @@ pub fn fit(samples: Samples, choices: Choices) -> Fit {
     Direction.all.map(direction => curve_for(direction, reaches[Int(direction)].reach, choices))
 
   Fit {
-    profile: Profile { zone, top_speed: choices.top_speed, curves, rest_point },
+    profile: Profile {
+      zone,
+      top_speed: choices.top_speed,
+      curves,
+      rest_point,
+      min_speed: choices.min_speed,
+    },
     reaches,
     restless_samples: samples.resting.count(sample => not zone.contains(sample)),
   }

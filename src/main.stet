@@ -10,7 +10,7 @@ import ./folder
 import ./grid
 import ./map_page
 import ./old_module
-import ./profile { Profile, TopSpeed }
+import ./profile { MinSpeed, Profile, TopSpeed }
 import ./response { LockTooFast, Response }
 import ./resting_zone { Extent, Zone }
 import ./steering
@@ -30,6 +30,7 @@ type Command =
 
 data FitOptions {
   top_speed: TopSpeed,                              // the fastest that the pointer may go
+  min_speed: MinSpeed?,                             // the slowest that an unlocked push goes
   lock: List<Direction>,                            // keep the old curve in this direction
   resting_zone: (Extent, Extent, Extent, Extent)?,  // in steps; by default, around the samples
   from_rest: Bool,                                  // aim from where the hand rests
@@ -39,6 +40,7 @@ Command is cli.Cli
 
 FitOptions is cli.Cli {
   top_speed as "--top-speed PIXELS_A_SECOND"
+  min_speed as "--min-speed PIXELS_A_SECOND"
   lock as "--lock"
   resting_zone as "--resting-zone LEFT RIGHT UP DOWN"
 }
@@ -49,12 +51,14 @@ fn FitOptions.choices(self) -> Choices {
     locked: @lock,
     zone: @resting_zone.map(((left, right, up, down)) => Zone { left, right, up, down }),
     from_rest: @from_rest,
+    min_speed: @min_speed,
   }
 }
 
 spec fn FitOptions.are_kept_by(self, proposal: Profile) -> Bool {
   zone = proposal.zone
   proposal.top_speed == @top_speed
+    and proposal.min_speed == @min_speed
     and (proposal.rest_point is not none) == @from_rest
     and (@resting_zone is none or @resting_zone == (zone.left, zone.right, zone.up, zone.down))
     and every direction: Direction { proposal.locks(direction) == @lock.has(direction) }

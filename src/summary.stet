@@ -68,10 +68,14 @@ pub fn steps_to(position: Position) -> Text {
 
 fn facts_of(fit: Fit) -> List<Text> {
   zone = fit.profile.zone
-  var facts: List<Text> = [
-    "Top speed: {fit.profile.top_speed} pixels a second.",
-    "Resting zone, in steps: {zone.left} left, {zone.right} right, {zone.up} up, {zone.down} down.",
-  ]
+  var facts: List<Text> = ["Top speed: {fit.profile.top_speed} pixels a second."]
+  if fit.profile.min_speed is some(minimum) {
+    facts.push("Minimum speed: {minimum} pixels a second.")
+  }
+
+  facts.push(
+    "Resting zone, in steps: {zone.left} left, {zone.right} right, {zone.up} up, {zone.down} down."
+  )
 
   if fit.profile.rest_point is some(point) {
     facts.push("Rest point, in steps: {steps_to(point)}.")
