@@ -3,7 +3,7 @@
 import ./compass { Direction }
 import ./fitting { Choices, Fit, Samples }
 import ./grid { Position }
-import ./profile { Speed }
+import ./profile { Profile, Speed }
 import ./response { Response }
 
 // Pushing along the middle of an unlocked direction as far as its reach gives the top speed.
@@ -105,4 +105,18 @@ pub proof fn resting_at_the_center_changes_nothing(
   claim rested.at(position) == plain.at(position)
 
   prove rested.profile.curves == plain.profile.curves
+}
+
+// --min-speed changes no zone, rest point, reach or table.
+pub proof fn minimum_leaves_the_rest_of_the_fit(
+  samples: Samples,
+  choices: Choices,
+  plain: Fit,
+  raised: Fit,
+) {
+  require fitting.fit(samples, Choices { ..choices, min_speed: none }) returns one and one == plain
+  require fitting.fit(samples, choices) returns other and other == raised
+
+  claim raised.reaches == plain.reaches
+  claim plain.profile == Profile { ..raised.profile, min_speed: none }
 }

@@ -1,7 +1,7 @@
 // The new response: how the pointer moves at each position of the stick.
 import ./compass { Direction }
 import ./grid { Field, Offset, Position, Velocity }
-import ./profile { Profile, Speed, Table }
+import ./profile { MinSpeed, Profile, Speed, Table }
 
 pub type Response { pub readonly profile: Profile, pub readonly old_field: Field }
   claim not has_conflict(@profile, @old_field)
@@ -207,4 +207,73 @@ fn share_of(speed: Speed, along: grid.Span, across: grid.Span) -> Speed {
   claim is_share(result, speed, along, across)
 
   (speed * speed * along * along / (along * along + across * across)).isqrt()
+}
+
+// Compares a response that has a minimum with the same one without it.
+pub proof fn minimum_only_raises_slow_pushes(
+  plain: Response,
+  raised: Response,
+  minimum: MinSpeed,
+  position: Position,
+) {
+  require raised.profile.min_speed == minimum
+  require plain.profile == Profile { ..raised.profile, min_speed: none }
+  require plain.old_field == raised.old_field
+
+  spec before = plain.at(position)
+  spec after = raised.at(position)
+
+  // It never slows the pointer, along either axis.
+  claim Int(after.x).abs() >= Int(before.x).abs() and Int(after.y).abs() >= Int(before.y).abs()
+
+  // Where the pointer already went at least that fast, it changes nothing.
+  claim if before.speed() >= minimum { after == before }
+
+  aim = plain.profile.aim(position)
+  if not plain.profile.zone.holds(position)
+      and compass.direction_of(aim) is some(own)
+      and plain.profile.listed_curve(own) is :fitted(speeds) {
+    eased = plain.blended_speed(speeds, position)
+    prove raised.blended_speed(speeds, position) == eased
+    faster = raised.profile.raise(eased)
+    prove before == velocity_toward(aim, eased)
+    prove after == velocity_toward(aim, faster)
+    prove before.speed() <= eased
+    share_grows(Int(before.x).abs(), Int(after.x).abs(), eased, faster, aim.x, aim.y)
+    share_grows(Int(before.y).abs(), Int(after.y).abs(), eased, faster, aim.y, aim.x)
+  }
+}
+
+proof fn share_grows(small: Int, large: Int, slow: Int, fast: Int, along: Int, across: Int) {
+  require 0 <= small, 0 <= large, 0 <= slow <= fast
+  require is_share(small, slow, along, across), is_share(large, fast, along, across)
+  claim small <= large
+
+  length_squared = along * along + across * across
+  prove slow * slow * along * along <= fast * fast * along * along
+  prove small * small * length_squared < (large + 1) * (large + 1) * length_squared
+  prove small * small < (large + 1) * (large + 1)
+}
+
+// With a minimum, no unlocked push past the resting zone crawls, even beside a lock.
+pub proof fn no_push_crawls(
+  fitted: Response,
+  minimum: MinSpeed,
+  position: Position,
+  own: Direction,
+) {
+  require fitted.profile.min_speed == minimum
+  require own.holds(fitted.profile.aim(position))
+  require not fitted.profile.zone.holds(position), not fitted.profile.locks(own)
+
+  claim fitted.at(position) != grid.still
+  claim any speed: Speed {
+    goes_at(fitted.at(position), fitted.profile.aim(position), speed)
+      and (speed >= minimum or speed == fitted.profile.top_speed)
+  }
+
+  // Rounding each axis toward zero doesn't lose a speed of 2 or more, even on a diagonal.
+  prove every speed: Speed {
+    if speed >= 2 { not goes_at(grid.still, fitted.profile.aim(position), speed) }
+  }
 }
