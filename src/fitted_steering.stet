@@ -25,6 +25,17 @@ pub proof fn reach_gives_top_speed(
       response.goes_at(fitted.at(position), aim, choices.top_speed)
     }
   }
+
+  // There's no easing on a middle, and no minimum changes the top speed.
+  prove every measured in fit.reaches {
+    if not choices.locked.has(measured.direction)
+        and measured.direction.has_on_middle(aim)
+        and fit.profile.zone.push(position) >= measured.reach {
+      every speed: Speed {
+        if fitted.is_eased(speed, position) { fit.profile.raised(speed) == choices.top_speed }
+      }
+    }
+  }
 }
 
 // Whatever the samples are, the stick has room to get to the top speed in each unlocked direction.

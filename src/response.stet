@@ -229,12 +229,12 @@ pub proof fn minimum_only_raises_slow_pushes(
   // Where the pointer already went at least that fast, it changes nothing.
   claim if before.speed() >= minimum { after == before }
 
+  // Both start from the same eased speed, and a higher speed gives each axis no less.
   aim = plain.profile.aim(position)
   if not plain.profile.zone.holds(position)
       and compass.direction_of(aim) is some(own)
       and plain.profile.listed_curve(own) is :fitted(speeds) {
     eased = plain.blended_speed(speeds, position)
-    prove raised.blended_speed(speeds, position) == eased
     faster = raised.profile.raise(eased)
     prove before == velocity_toward(aim, eased)
     prove after == velocity_toward(aim, faster)
@@ -249,10 +249,7 @@ proof fn share_grows(small: Int, large: Int, slow: Int, fast: Int, along: Int, a
   require is_share(small, slow, along, across), is_share(large, fast, along, across)
   claim small <= large
 
-  length_squared = along * along + across * across
   prove slow * slow * along * along <= fast * fast * along * along
-  prove small * small * length_squared < (large + 1) * (large + 1) * length_squared
-  prove small * small < (large + 1) * (large + 1)
 }
 
 // With a minimum, no unlocked push past the resting zone crawls, even beside a lock.
