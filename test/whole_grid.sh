@@ -1,7 +1,7 @@
 #!/bin/sh
 # Fits to a million samples, approves, and sends all 65,536 raw readings through the built program.
-# The three rules of SPEC.md and the heading are then checked on what it printed, with none of its
-# own code.
+# The three rules of SPEC.md, the heading and any minimum speed are then checked on what it printed,
+# with none of its own code.
 set -eu
 
 mkdir kim
@@ -16,10 +16,11 @@ awk 'BEGIN {
 }' > kim/reaching.csv
 awk 'BEGIN { for (y = 0; y < 256; y++) for (x = 0; x < 256; x++) print x "," y }' > readings
 
-# Takes the x and y where the directions should start, and then any more options for the fit.
+# Takes the x and y where the directions should start, the slowest that an unlocked push should go,
+# and then any more options for the fit.
 check_fit() {
-  origin_x=$1 origin_y=$2
-  shift 2
+  origin_x=$1 origin_y=$2 slowest=$3
+  shift 3
   "$PROGRAM" fit kim --top-speed 640 --lock right --lock up-left --resting-zone 3 5 4 2 "$@" \
     > summary
   code=$(sed -n 's/.*id="code">\([0-9a-f]*\)<.*/\1/p' kim/map.html)
@@ -33,7 +34,8 @@ check_fit() {
     sed -i '$d' $output
   done
 
-  paste -d , readings old new | awk -F , -v origin_x="$origin_x" -v origin_y="$origin_y" '
+  paste -d , readings old new \
+    | awk -F , -v origin_x="$origin_x" -v origin_y="$origin_y" -v slowest="$slowest" '
     function center(raw) { return raw == 0 ? -31 : int((raw - 128) / 4) }
     function wrong(why) { print why ": " $0; failed = 1; exit }
     {
@@ -52,6 +54,9 @@ check_fit() {
 
         # Rounding leaves it less than a pixel a second from the line of the push.
         if (($5 * aim_y - $6 * aim_x) ^ 2 >= aim_x ^ 2 + aim_y ^ 2) wrong("astray")
+
+        # It also takes less than one from each axis.
+        if (sqrt($5 * $5 + $6 * $6) <= slowest - sqrt(2)) wrong("too slow")
       }
     }
     END { exit failed || NR != 65536 }'
@@ -63,9 +68,11 @@ check_fit() {
   test "$(sha256sum < listing | cut -c 1-8)" = "$code"
 }
 
-check_fit 0 0
+check_fit 0 0 0
+check_fit 0 0 60 --min-speed 60
 
 # Now the hand rests 4 steps to the right and 3 up.
 awk 'BEGIN { print "x,y"; for (i = 0; i < 500000; i++) print 140 + i % 11 "," 109 + i % 13 }' \
   > kim/resting.csv
-check_fit 4 -3 --from-rest
+check_fit 4 -3 0 --from-rest
+check_fit 4 -3 640 --from-rest --min-speed 32767
