@@ -32,9 +32,22 @@ center. As on a screen, y grows downward.
 | Option of `fit` | What it chooses |
 |-|-|
 | `--top-speed N` | The fastest that the pointer may go, in pixels a second. It's required. |
+| `--min-speed N` | The slowest that a push in an unlocked direction goes, from 2 to 32,767 pixels a second. |
 | `--lock DIRECTION` | A direction that keeps the old curve, such as `up` or `down-left`. Repeat it for more. The old curve goes up to 600, so a lock needs a top speed of about that. |
 | `--resting-zone LEFT RIGHT UP DOWN` | How far the resting zone extends, from 0 to 30 steps of four counts. By default it's one step beyond the resting samples. |
 | `--from-rest` | Aims the pointer from where the hand rests, and not from the stick's center. |
+
+## If a small push crawls
+With `--min-speed 60`, a push past the resting zone that would go slower than 60 pixels a second
+goes at 60, the way that you push. Each axis is rounded toward zero, so a small push exactly
+down-right gives `42,42`. Faster pushes stay as they are. The minimum is part of the fit, so the
+summary, the map and the code go by it, and `steer` needs no option.
+
+**A higher minimum makes small targets harder to hit.**
+
+Your locks and your top speed come first. A locked direction keeps the old curve, however slow, so
+unlock it to give it the minimum. A minimum above the top speed makes every unlocked push go at the
+top speed.
 
 ## If your hand rests off-center
 Use `--from-rest` if the pointer veers toward the side where your hand rests, as when a push
@@ -81,8 +94,11 @@ The *origin* is the stick's center, or with `--from-rest` the rest point.
   a lock that's at fault, and the lowest top speed that would do.
 - An unlocked direction goes the way that the stick is pushed from the origin, with each axis
   rounded toward zero, and never against it. Its speed is its table's along its middle, and
-  elsewhere between that and its neighbor's. How it's shared between the two is only tested. No
-  position panics.
+  elsewhere between that and its neighbor's. How it's shared between the two is only tested. If
+  that speed is below the fit's minimum, it's raised to the minimum or the top speed, whichever is
+  lower. No position panics.
+- A minimum never slows the pointer, along either axis. Where the same fit without it goes at least
+  that fast, it changes nothing. With one, every unlocked push past the zone moves the pointer.
 - The old velocities are the answers that the C side gave when it was asked about every position,
   each kept for its own position. That those are the old curve's is only tested.
 
@@ -90,7 +106,8 @@ These claims have their own definitions of being in the zone, of a locked direct
 position's old velocity, and the code's lookups are proved to agree with them.
 
 **The fit,** for any samples and choices.
-- The proposal that's saved has the top speed, locks and zone that were given as options.
+- The proposal that's saved has the top speed, minimum, locks and zone that were given as options.
+- A minimum changes no zone, rest point, reach or table.
 - Its samples are all the rows of the two files, each where the C side centered it.
 - A default zone holds the center and every resting sample, with just one step to spare.
 - There's a rest point exactly when `--from-rest` was given. It's the median of the resting samples
@@ -149,9 +166,9 @@ once a code matches, and fitting or approving through crashes or beside another 
 
 Tests read the map back from its HTML. They check its marks for generated zones, reaches, locks and
 rest points, and compare squares and arrows with what `steer` and `old-curve` print. No test shows
-the page in a browser. A script checks the spec's three rules and the heading on all 65,536 raw
-readings, through the built program, with and without `--from-rest`. It also works out the approval
-code from what that printed.
+the page in a browser. A script checks the spec's three rules, the heading and the minimum on all
+65,536 raw readings, through the built program, with and without `--from-rest` and `--min-speed`. It
+also works out the approval code from what that printed.
 
 Steering's output and its timing are compared with a plain model, on generated lines, parts of lines
 and pauses. Scripts send the built program a silence, a SIGTERM and a line of 200 MB.
