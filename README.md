@@ -77,60 +77,63 @@ held still,** well within every half second. A carriage return before the newlin
   garbled, and so is a line with more than 100 bytes before its newline, as soon as it's too long.
 
 **A killed program can't stop the pointer,** as after `kill -9` or a second Ctrl-C, and nor can one
-whose output fails. So the program that moves the pointer should stop it when its own input ends.
+whose output fails, or that's suspended by Ctrl-Z. So the program that moves the pointer should stop
+it when its own input ends or goes quiet.
 
 The exit code is 1 for a refusal or a garbled reading, and 2 for a bad option, or a file or input
 that can't be used.
 
 ## What's proved
-The *origin* is the stick's center, or with `--from-rest` the rest point.
+The *origin* is the stick's center, or with `--from-rest` the rest point. A direction's *middle* is
+the line from the origin straight that way, and the direction covers 22.5 degrees on each side. A
+*position* is a reading after the C code has centered it. That centering is only tested.
 
-**The pointer,** for any tables, and whatever velocities the old curve gives:
+**The pointer,** for any fit and any old curve:
 - A position inside the resting zone doesn't move the pointer, and nor does the center.
-- Outside that zone, a locked direction gives exactly the old velocity. A direction is the
-  positions less than 22.5 degrees from its line, which starts at the origin.
+- Outside that zone, a locked direction gives exactly the old velocity.
 - No position is faster than the top speed, diagonals included.
-- Locks and a top speed are refused together exactly when they can't both be kept. The refusal has
-  a lock that's at fault, and the lowest top speed that would do.
-- An unlocked direction goes the way that the stick is pushed from the origin, with each axis
-  rounded toward zero, and never against it. Its speed is its table's along its middle, and
-  elsewhere between that and its neighbor's. How it's shared between the two is only tested. If
-  that speed is below the fit's minimum, it's raised to the minimum or the top speed, whichever is
-  lower. No position panics.
+- A lock is refused exactly when it would break the top speed. The refusal names a lock that's at
+  fault, and the lowest top speed that would do.
+- In an unlocked direction, the pointer goes the way that you push from the origin, and never
+  against it. Each axis is rounded toward zero.
+- Along an unlocked direction's middle, the speed comes from its table. Off the middle, it's
+  somewhere between that and the neighboring direction's speed. Just where is only tested.
+- With a minimum, a slower speed in an unlocked direction is raised to it before rounding, but never
+  past the top speed. Every unlocked push past the zone then moves the pointer.
 - A minimum never slows the pointer, along either axis. Where the same fit without it goes at least
-  that fast, it changes nothing. With one, every unlocked push past the zone moves the pointer.
-- The old velocities are the answers that the C side gave when it was asked about every position,
-  each kept for its own position. That those are the old curve's is only tested.
-
-These claims have their own definitions of being in the zone, of a locked direction and of a
-position's old velocity, and the code's lookups are proved to agree with them.
+  that fast, it changes nothing.
+- Working out a position's velocity never crashes.
+- Each position's old velocity is what the C code answered for that position. That the C code
+  answers rightly is only tested.
 
 **The fit,** for any samples and choices.
 - The proposal that's saved has the top speed, minimum, locks and zone that were given as options.
 - A minimum changes no zone, rest point, reach or table.
-- Its samples are all the rows of the two files, each where the C side centered it.
+- Every row of the two files is used as a sample.
 - A default zone holds the center and every resting sample, with just one step to spare.
 - There's a rest point exactly when `--from-rest` was given. It's the median of the resting samples
   on each axis, and is inside the zone. If it's the center, the option changes no velocity.
 - A direction's reach is the median distance of its own reaching samples from the zone. With none,
-  it's the mean of the nearest measured reach on each side. Either stops at the rim.
+  it's the mean of the nearest measured reach on each side. No reach goes past the rim.
 - An unlocked direction's table never falls, and gets to the top speed at that reach. So a push
   that far along the direction's middle gives the top speed, less rounding, and a push to the rim
   there always does.
 - Outside the zone, a push in an unlocked direction always moves the pointer. The exception is on
   the side next to a locked direction, where the old speed was a pixel a second or less.
-- Samples are refused only for the reasons in NOTES.md, and none makes the fitting panic.
+- Once the files are read, the samples are refused only for the reasons in NOTES.md, and fitting
+  tables to them never crashes. That a good file can be read is only tested.
 
-**The map,** as far as the numbers that it's drawn from. Turning those into HTML is only tested.
-- The comparison covers every position, and calls one unchanged exactly when it is.
-- The test for a turned position passes exactly when both velocities move the pointer and are more
-  than 22.5 degrees apart. Counting and coloring those positions is only tested, as are the ring,
-  the borders, the arrows and where the names go.
+**The map.** Drawing it is only tested, including its counts, colors, ring, borders and arrows.
+These facts behind the drawing are proved:
+- Every position is compared, and is called "exactly as before" just when it is. Whether a changed
+  one is called faster or slower is only tested.
+- A position counts as turned for "Aim" exactly when its old and new velocities both move the
+  pointer, and are more than 22.5 degrees apart.
 - The zone's box covers the squares of the resting zone, and no part of any other.
 - The reach line has a corner on the middle of each direction, in the first square that's as far as
   its reach.
 - A direction's name ends in "(locked)" exactly when it's locked.
-- The map is drawn from the same fit as the proposal, and saving them succeeds only if both are saved.
+- The map is drawn from the same fit as the proposal, and saving counts as done only if both are saved.
 
 **The approval.** Codes are compared each time `approve` or `steer` starts, and what's proved is
 that nothing gets around that check.
@@ -138,31 +141,33 @@ that nothing gets around that check.
   typed is that proposal's.
 - `steer` runs only the fit in approved.json, and only if that fit still has the saved code. It
   answers a reading with that fit's velocity, or with `0,0` if the C side crashed.
-- The code is a hash of a listing that changes whenever any position's old or new velocity does.
+- The code is a hash of every position's old and new velocity, with none left out.
 
 The code is only 32 bits of SHA-256, so two fits share one about once in four billion. It guards
 against mix-ups, and not against someone who can edit the folder and work out a code.
 
-**Steering,** by either command.
-- When the steering loop returns or fails, the last velocity printed is `0,0`, if any was printed,
-  unless a write failed. That a signal or the end of the input ends the loop is only tested.
-- Only a whole line that's a reading moves the pointer. A line is whole exactly when its newline
-  comes after at most 100 bytes. It's a reading exactly when it's two whole numbers from 0 to 255,
-  x and then y, with a comma between them.
-- A line is split off at its newline or its 101st byte, and no more of it than that is kept. It gets
-  one answer before any later input is looked at. That every byte read is looked at, and that a last
-  line with no newline is answered, are only tested.
-- The only other thing printed is a `0,0` that stops a moving pointer. That one comes after half a
-  second of silence, and no sooner, is only tested.
+**Steering,** by `steer` or `old-curve`. The proofs are about what's printed, and not how soon. They
+don't cover the program itself crashing or being killed or suspended, or a call to the C code that
+never returns. Any of those can leave the pointer moving.
+- When steering ends, the last velocity printed is `0,0`, if any was printed, unless a write failed.
+  That a signal or the end of the input ends it is only tested.
+- Only a well-formed line moves the pointer. That's two whole numbers from 0 to 255, x and then y,
+  with a comma between them and a newline after at most 100 bytes. Spaces around a number are fine.
+- A line gets one answer, at its newline or its 101st byte, before any later input is looked at. No
+  more of it than that is kept. That no input is skipped, and that a last line with no newline is
+  answered, are only tested.
+- The only other thing printed is a `0,0` that stops a moving pointer. That half a second of silence
+  brings one, and no sooner, is only tested.
 - `steer` stops the pointer before it reports a garbled line.
 
 ## What's only tested or checked
 The C code isn't proved, and nor is its glue. It runs in a sandbox, and the range of its answers is
 checked on every call. The limits on a saved fit are checked as it's read.
 
-Besides what's named above, these are tested: centering, the names of options and directions, the
-summary and the messages, making a file's path from its name, that `approve` and `steer` go ahead
-once a code matches, and fitting or approving through crashes or beside another run.
+Besides what's named above, these are only tested: reading the options, the summary and the
+messages, making a file's path from its name, that `approve` and `steer` go ahead once a code
+matches, that `old-curve` prints the old velocities, and fitting or approving through crashes or
+beside another run.
 
 Tests read the map back from its HTML. They check its marks for generated zones, reaches, locks and
 rest points, and compare squares and arrows with what `steer` and `old-curve` print. No test shows
