@@ -46,3 +46,51 @@ Each was seen, and could hurt a user. Fits have `--top-speed 600`. *Four samples
 Two gaps that the owner has already settled are as NOTES.md says. With example/ and up-left locked, a
 full push left that veers to `80,112` gets 214 of the 600. With right locked, a zone of one step and
 no minimum, `136,124` and `136,132` stay still.
+
+## 2027-01-08, at 1c26d57
+**No bug was found.** This review looked where the one above didn't.
+
+### What was tried
+It went through the built program, or a release made as README says.
+- Approvals saved by three earlier builds (d8331cb, a1e05f8, 86e72de). They steer the same at all
+  65,536 readings, and a new fit gets the same code. Those builds refuse a fit with a minimum.
+- 400 random fits, many resting far off-center, each made again with its samples doubled, shuffled,
+  and mirrored or turned. The 352 that weren't refused matched at every position. A separate script
+  checked their summaries' speeds, and the arrows and colored squares of their 260 "Aim" pictures.
+- 300 fits sent `kill -9` at a random moment, of which 210 were cut short. The approved fit was never
+  disturbed, and the map's code either approved the fit that it showed or was refused.
+- 37 odd CSV files, such as quoted, headless, doubled and UTF-16 ones. Repeated and misspelled
+  options, partial codes, one folder inside another, and a map that can't be saved.
+- Steering from a terminal that's hung up, a reset socket and nonblocking pipes, under `nohup`, and
+  with standard error closed, full or broken. The release was moved, and run through a link.
+- Three million readings, one at a time. Memory stayed flat, and no answer after the first took 3 ms.
+- Six pictures were drawn with librsvg, two with a rest point near the rim. There was no browser.
+
+### For the owner to decide
+Each was seen, and could hurt a user. Fits have `--top-speed 600`. The seven above are still open.
+
+8. **Should a fit be refused when a push only clears the side of the zone?** With `--from-rest`, rest
+   at `176,128`, and reach `176,60`, `240,128`, `176,220` and `136,120`. The summary says that left
+   gets 600, with no warning. But the same ten steps straight left, `136,128`, give `0,0`, and half
+   that push with a veer, `156,120`, gives `-300,-120`. README names the limit. With `136,128` as the
+   sample, the fit is refused.
+9. **Should a lock with `--from-rest` be allowed to slow down as I push harder?** Take those samples
+   with `80,128` for the last, and lock left. Along one line out from the rest point, `160,120` gives
+   `-41,-20`, and twice as far, `144,112` gives `-29,-14`. That's the old curve, as in question 5.
+10. **Should reaching samples at the center get a warning?** Take the four samples, with `125,128`
+    for `80,128`, from a hand that can hardly go left. It has no direction, so it's left out. Left is
+    marked as estimated, at 19 steps. One count farther, `124,128`, and the fit is refused.
+11. **Should part of a line be able to move the pointer?** If `steer` joins a running sender partway
+    through `128,128`, it reads `8,128`. With README's fit that's `-600,0` for a hand at rest, until
+    the next line. Also, `1`, two seconds of silence and then `80,128` are read as `180,128`, so a
+    push left goes right. Both are well-formed lines by README.
+12. **Should unread messages freeze steering?** With standard error on a pipe that nobody read,
+    steering stopped at the 1,199th garbled line, with the pointer still. Once the pipe was read, it
+    answered 100 full pushes that were 3 s old. NOTES.md says that it waits.
+13. **Should a minimum be allowed with a zone that leaves out resting samples?** Fit example/ with
+    `--resting-zone 2 2 2 2`. A hand resting at `140,132` drifts at `5,1`, and with `--min-speed 60`
+    at `56,18`. The warning is the same for both.
+
+Two smaller things took an odd setup. SIGUSR1 or SIGALRM kills steering with no `0,0`. Under
+`ulimit -f 100`, `fit` and `steer` panic at their first call to the C code, and blame "too many open
+files". `steer` works under `ulimit -f 1024`.
