@@ -785,6 +785,10 @@ test "for a hand that rests at the center, the option only adds two lines" with 
 
 expect summary.steps_to(Position { x: 0, y: -2 }) == "0 right, 2 up"
 
+fn has_no_fit() -> Bool {
+  read_file("sam/proposal.json") is none and read_file("sam/map.html") is none
+}
+
 test "a fit from the rest point that's refused writes nothing" with scenarios {
   with_tool(() => {
     far = "156,128 160,132 164,124"
@@ -804,7 +808,7 @@ test "a fit from the rest point that's refused writes nothing" with scenarios {
     write_samples(far, "160,128")
     expect run_command(fit_from_rest)
       == refusal(1, "reaching.csv has no samples away from the rest point")
-    expect read_file("sam/proposal.json") is none and read_file("sam/map.html") is none
+    expect has_no_fit()
   })
 }
 
@@ -984,7 +988,7 @@ test "a bad minimum speed is refused, and nothing is written" with scenarios {
   with_tool(() => {
     outcome = run_command("{fit_sam} --min-speed {value}")
     expect outcome.exit_code == 2 and outcome.stdout == "" and outcome.stderr.contains("min-speed")
-    expect read_file("sam/proposal.json") is none and read_file("sam/map.html") is none
+    expect has_no_fit()
   })
 }
 
@@ -1027,5 +1031,71 @@ test "a minimum that's added to a saved fit doesn't steer" with scenarios {
       outcome = steer_sam()
       expect outcome.exit_code == exit_code and outcome.stdout == ""
     }
+  })
+}
+
+fn short_of_edge(direction: Str) -> CommandResult {
+  refusal(
+    1,
+    "half or more of the {direction} reaching samples don't get past the resting zone's edge on "
+      + "that side; record them again, give a smaller --resting-zone, or remount the stick",
+  )
+}
+
+test "a push that leaves the zone only by veering is refused, locked or not" with scenarios {
+  locks = each("", " --lock left --lock down")
+  with_tool(() => {
+    write_samples("176,128", "176,60 240,128 176,220 136,120")
+    expect run_command(fit_from_rest + locks) == short_of_edge("left")
+
+    // The first is on the edge, which isn't past it, and that's half of the pushes down.
+    write_samples("128,128", "136,160 128,164 200,128 80,128")
+    expect run_command("fit sam --top-speed 600 --resting-zone 1 1 1 8{locks}")
+      == short_of_edge("down")
+    expect has_no_fit()
+  })
+}
+
+const past_summary = """
+  Top speed: 600 pixels a second.
+  Minimum speed: 600 pixels a second.
+  Resting zone, in steps: 1 left, 13 right, 1 up, 1 down.
+  Rest point, in steps: 12 right, 0 down.
+
+  Direction   Reach    Samples  Speed before  Speed now
+  up             16          1           290        600
+  up-right       15  estimated           418        600
+  right          15          1           497        600
+  down-right     18  estimated           548        600
+  down           22          1           433        600
+  down-left      11  estimated           108        600
+  left            1          3             0        600
+  up-left         6          1            59        600
+  Reach is in steps beyond the resting zone.
+  Speeds are for a straight push that far, in pixels a second.
+  Before is the old curve, and not a fit that was approved earlier. A lock keeps the old curve.
+
+  Of the stick's 3969 positions:
+      14  exactly as before
+    3751  faster
+     162  slower
+      33  now still
+       9  now moving
+  Turned by more than 22.5 degrees: 1474.
+
+  Open map.html to see the changes, and the code to approve.
+
+  """
+
+// Two of the three pushes left get past the zone's left edge, and the one up-left doesn't.
+fn write_past() {
+  write_samples("176,128", "176,60 240,128 176,220 136,120 120,128 120,116 140,100")
+}
+
+test "a fit is accepted if most pushes get past the edge, whatever a diagonal does" with scenarios {
+  with_tool(() => {
+    write_past()
+    expect run_command("{fit_from_rest} --min-speed 600") == CommandResult { stdout: past_summary }
+    expect run_command("approve sam 694a331e") == CommandResult { stdout: "Approved.\n" }
   })
 }
