@@ -62,6 +62,33 @@ pub proof fn rim_gives_top_speed(
   reach_gives_top_speed(samples, choices, fit, fitted, position)
 }
 
+// Where a push up, down, left or right would have been if it hadn't veered.
+spec fn straightened(sample: Position, direction: Direction, origin: Position) -> Position {
+  if direction.x == 0 {
+    Position { ..origin, y: sample.y }
+  } else {
+    Position { ..origin, x: sample.x }
+  }
+}
+
+// No fit promises a way that the user can't go. Most of their pushes up, down, left or right would
+// still leave the resting zone if they were made straight.
+pub proof fn straight_pushes_leave_the_zone(
+  samples: Samples,
+  choices: Choices,
+  fit: Fit,
+  direction: Direction,
+) {
+  require fitting.fit(samples, choices) returns made and made == fit
+  require direction is :up | :down | :left | :right
+
+  spec origin = fit.profile.origin()
+  spec own = samples.reaching.filter(sample => direction.holds(sample.offset_from(origin)))
+  claim own.size == 0
+    or 2 * own.count(sample => fit.profile.zone.holds(straightened(sample, direction, origin)))
+      < own.size
+}
+
 // Outside the resting zone, a push in an unlocked direction moves the pointer. The one exception is
 // beside a locked direction, where it eases toward an old speed that was a pixel a second or less.
 pub proof fn a_push_moves_the_pointer(
