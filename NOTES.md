@@ -25,6 +25,8 @@ below. The rules win.
 11. If my rest point is the center, `--from-rest` changes no velocity.
 12. `--min-speed` never slows my pointer.
 13. Where the same fit without `--min-speed` goes at least that fast, the option changes nothing.
+14. No new fit is accepted where half or more of my pushes up, down, left or right don't get past
+    that side of my zone.
 
 ## Other rules that a user would notice
 - Directions start from the stick's center, as in the old module, or with `--from-rest` from the
@@ -50,6 +52,8 @@ below. The rules win.
 - A fit is refused if half or more of a direction's reaching samples are inside the resting zone,
   even if it's locked. It's also refused with no resting samples, or no reaching ones away from
   where the directions start.
+- After those, it's refused by rule 14, locked or not. On the zone's edge isn't past it. That rule
+  leaves out the diagonals, a direction with no samples, and a fit that's already saved.
 - Every resting sample counts toward the default zone, spasms included. If that zone would meet the
   rim, the fit is refused. A chosen zone that leaves samples out gets a warning.
 - Only a straight push is sure of the top speed. Away from the middle of an unlocked direction, its

@@ -29,6 +29,9 @@ center. As on a screen, y grows downward.
 - **reaching.csv** has readings taken while holding a comfortable full push, a few in each
   direction. Leave out the way there and back.
 
+A fit is refused if half or more of your pushes up, down, left or right don't get past the resting
+zone's edge on that side.
+
 | Option of `fit` | What it chooses |
 |-|-|
 | `--top-speed N` | The fastest that the pointer may go, in pixels a second. It's required. |
@@ -115,6 +118,8 @@ the line from the origin straight that way, and the direction covers 22.5 degree
   on each axis, and is inside the zone. If it's the center, the option changes no velocity.
 - A direction's reach is the median distance of its own reaching samples from the zone. With none,
   it's the mean of the nearest measured reach on each side. No reach goes past the rim.
+- If up, down, left or right has samples, most of them are past the zone's edge on that side. So
+  they'd still leave the zone if they were made straight.
 - An unlocked direction's table never falls, and gets to the top speed at that reach. So a push
   that far along the direction's middle gives the top speed, less rounding, and a push to the rim
   there always does.

@@ -87,6 +87,15 @@ pub proof fn straight_pushes_leave_the_zone(
   claim own.size == 0
     or 2 * own.count(sample => fit.profile.zone.holds(straightened(sample, direction, origin)))
       < own.size
+
+  // The zone holds the origin, so a straight push stays inside only if it's short of the edge.
+  spec zone = fit.profile.zone
+  prove not fitting.are_half_short(direction, samples.reaching, zone, origin)
+  prove every sample in own {
+    if zone.holds(straightened(sample, direction, origin)) {
+      fitting.is_short(sample, direction, zone)
+    }
+  }
 }
 
 // Outside the resting zone, a push in an unlocked direction moves the pointer. The one exception is

@@ -24,6 +24,7 @@ pub type Problem =
   | rests_at_rim
   | rests_outside_zone(Position)
   | trapped(Direction)
+  | short_of_edge(Direction)
 
 // A profile, and what the user should know about how it was made.
 pub data Fit { profile: Profile, reaches: List<DirectionReach>, restless_samples: Int }
@@ -125,12 +126,37 @@ spec fn are_unusable(reaching: [Position], zone: Zone, origin: Position) -> Bool
     }
 }
 
-// Whether the zone leaves out the origin, or the reaching samples are unusable from there.
+// Whether a sample fails to get past the zone's edge on one side. A diagonal has no such edge.
+pub spec fn is_short(sample: Position, direction: Direction, zone: Zone) -> Bool {
+  match direction {
+    :up => sample.y >= -zone.up
+    :down => sample.y <= zone.down
+    :left => sample.x >= -zone.left
+    :right => sample.x <= zone.right
+    else => false
+  }
+}
+
+// Whether a direction has samples, and half or more of them are short of its edge.
+pub spec fn are_half_short(
+  direction: Direction,
+  reaching: [Position],
+  zone: Zone,
+  origin: Position,
+) -> Bool {
+  own = reaching.filter(sample => direction.holds(sample.offset_from(origin)))
+  0 < own.size <= 2 * own.count(sample => is_short(sample, direction, zone))
+}
+
+// Whether the zone leaves out the origin, or the reaching samples are unusable from there, or too
+// many of some direction's are short.
 spec fn cannot_fit(samples: Samples, zone: Zone, from_rest: Bool) -> Bool {
   require samples.resting.size > 0
 
   origin = if from_rest { rest_point_of(samples.resting) } else { Position { x: 0, y: 0 } }
-  not zone.holds(origin) or are_unusable(samples.reaching, zone, origin)
+  not zone.holds(origin)
+    or are_unusable(samples.reaching, zone, origin)
+    or any direction: Direction { are_half_short(direction, samples.reaching, zone, origin) }
 }
 
 // Whether a table rises from nothing in the zone to the top speed at the reach. On the way, it's
@@ -194,6 +220,13 @@ pub fn fit(samples: Samples, choices: Choices) -> Fit {
       == samples.resting.count(sample => not result.profile.zone.holds(sample))
   }
 
+  // Most pushes up, down, left and right get past the zone's edge on that side.
+  claim if succeeds {
+    every direction: Direction {
+      not are_half_short(direction, samples.reaching, result.profile.zone, result.profile.origin())
+    }
+  }
+
   // Usable samples are never refused.
   claim if (choices.zone else Zone.around(samples.resting)) is some(zone) {
     fails == (samples.resting.size == 0 or cannot_fit(samples, zone, choices.from_rest))
@@ -216,6 +249,7 @@ pub fn fit(samples: Samples, choices: Choices) -> Fit {
   if not zone.contains(origin) { fail Problem.rests_outside_zone(origin) }
 
   reaches = measure_reaches(samples.reaching, zone, origin)
+  check_edges(samples.reaching, zone, origin)
   curves =
     Direction.all.map(direction => curve_for(direction, reaches[Int(direction)].reach, choices))
 
@@ -272,15 +306,45 @@ fn measure_reach(
     measured.direction == direction and is_measured(measured, wanted, zone, origin)
   }
 
-  pushes = reaching
-    .filter(sample => compass.direction_of(sample.offset_from(origin)) == direction)
-    .map(sample => Int(zone.push(sample)))
-
+  pushes = samples_toward(direction, reaching, origin).map(sample => Int(zone.push(sample)))
   prove pushes == wanted
   if pushes.is_empty() { return none }
   usual = Reach.of(median(pushes)) else fail Problem.trapped(direction)
   reach = min(usual, room_toward(direction, zone, origin))
   DirectionReach { direction, reach, sample_count: pushes.size }
+}
+
+fn samples_toward(direction: Direction, reaching: [Position], origin: Position) -> List<Position> {
+  claim result == reaching.filter(sample => direction.holds(sample.offset_from(origin)))
+
+  reaching.filter(sample => compass.direction_of(sample.offset_from(origin)) == direction)
+}
+
+// A push that veers can leave the zone by another side, and so have a reach, though the same push
+// made straight would move nothing.
+fn check_edges(reaching: [Position], zone: Zone, origin: Position) {
+  claim fails == any direction: Direction { are_half_short(direction, reaching, zone, origin) }
+  claim if fails Problem(problem) {
+    problem is :short_of_edge(direction) and are_half_short(direction, reaching, zone, origin)
+  }
+
+  for direction in Direction.all { check_edge(direction, reaching, zone, origin) }
+}
+
+fn check_edge(direction: Direction, reaching: [Position], zone: Zone, origin: Position) {
+  claim fails == are_half_short(direction, reaching, zone, origin)
+
+  edge = match direction {
+    :up => zone.up
+    :down => zone.down
+    :left => zone.left
+    :right => zone.right
+    else => return
+  }
+
+  own = samples_toward(direction, reaching, origin)
+  short = own.count(sample => direction.x * sample.x + direction.y * sample.y <= edge)
+  if not own.is_empty() and 2 * short >= own.size { fail Problem.short_of_edge(direction) }
 }
 
 // The push from the zone to the rim, along the middle of a direction. A sample that's off the

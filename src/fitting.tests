@@ -1,3 +1,4 @@
+import ./drawn_samples
 import ./old_module
 import ./response { Response }
 
@@ -72,7 +73,7 @@ test "a chosen zone is kept, and the resting samples outside it are counted" {
 
 // Leaves out the samples that would be refused, and adds one on the rim, which no zone holds.
 fn fit_any(reaching: [Position], choices: Choices, zone: Zone) -> Fit {
-  outside = reaching.filter(sample => not zone.contains(sample)) + positions([(31, 0)])
+  outside = drawn_samples.usable(reaching, zone) + positions([(31, 0)])
   fit(Samples { resting: positions([(0, 0)]), reaching: outside }, Choices { ..choices, zone })
 }
 
@@ -177,4 +178,25 @@ test "a rest point at the center changes no velocity" (
   rested =
     Response(fit_any(reaching, Choices { ..choices, from_rest: true }, zone).profile, old_field)
   expect grid.all_positions().all(position => rested.at(position) == plain.at(position))
+}
+
+test "most of a direction's samples must get past its own side of the zone" {
+  zone = Zone { left: 7, right: 8, up: 9, down: 10 }
+
+  // Each is on one edge, and beyond a corner of the zone as it's seen from the rest point.
+  (direction, rest, on_edge) = each(
+    (Direction.up, (8, 0), (9, -9)),
+    (:down, (8, 0), (9, 10)),
+    (:left, (0, 10), (-7, 11)),
+    (:right, (0, 10), (8, 11)),
+  )
+
+  past = (on_edge.0 + direction.x, on_edge.1 + direction.y)
+  expect fit_from(rest, [on_edge], zone) fails Problem.short_of_edge(direction)
+  expect fit_from(rest, [past, on_edge], zone) fails Problem.short_of_edge(direction)
+  expect fit_from(rest, [past, on_edge, past], zone).reaches[Int(direction)].sample_count == 3
+
+  // One inside the zone is short too, though neither kind is half by itself.
+  inside = (rest.0 + direction.x, rest.1 + direction.y)
+  expect fit_from(rest, [past, inside, on_edge, past], zone) fails Problem.short_of_edge(direction)
 }

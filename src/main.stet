@@ -146,6 +146,9 @@ fn explain_problem(problem: Problem) -> Text {
       + "resting zone; give a --resting-zone that holds it, or none"
     :trapped(direction) => "half or more of the {direction.label} reaching samples are inside the "
       + "resting zone; record them again, or give a smaller --resting-zone"
+    :short_of_edge(direction) => "half or more of the {direction.label} reaching samples don't get "
+      + "past the resting zone's edge on that side; record them again, give a smaller "
+      + "--resting-zone, or remount the stick"
   }
 }
 

@@ -1099,3 +1099,23 @@ test "a fit is accepted if most pushes get past the edge, whatever a diagonal do
     expect run_command("approve sam 694a331e") == CommandResult { stdout: "Approved.\n" }
   })
 }
+
+// Checks that an earlier version's approved.json steers, and that its proposal can be approved.
+fn check_earlier_fit(approved: Str, input: Str, output: Str) {
+  write_file("sam/approved.json", approved)
+  expect run_command("steer sam", input: input) == CommandResult { stdout: output }
+
+  (start, some(rest)) = approved.cut_text(`","profile":`) else panic("an approval has a profile")
+  write_file("sam/proposal.json", rest.trim_suffix("}"))
+  write_file("sam/approved.json", "")
+  expect run_command("approve sam {start.last_bytes(8)}") == CommandResult { stdout: "Approved.\n" }
+  expect file_text("sam/approved.json") == approved
+}
+
+const saved_short_of_edge: Str = embed "../testdata/short_of_edge.json"
+
+test "a saved fit still works, though its pushes left would be refused" with scenarios {
+  with_tool(() => {
+    check_earlier_fit(saved_short_of_edge, "156,120\n80,128\n", "-300,-120\n-600,0\n0,0\n")
+  })
+}

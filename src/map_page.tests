@@ -1,3 +1,4 @@
+import ./drawn_samples
 import ./fitting { Choices, Samples }
 import ./page_reading { Area, Picture, Spot, read_page }
 
@@ -74,7 +75,7 @@ test "a reach that's past the rim is drawn on the rim" {
 }
 
 test "every reach that's listed is where the line is drawn" (reaching: List<Position>, zone: Zone) {
-  outside = reaching.filter(sample => not zone.contains(sample)) + [Position { x: 31, y: 31 }]
+  outside = drawn_samples.usable(reaching, zone) + [Position { x: 31, y: 31 }]
   samples = Samples { resting: [Position { x: 0, y: 0 }], reaching: outside }
   fit = fitting.fit(samples, Choices { top_speed: 600, zone })
   response = Response(fit.profile, still_field)
