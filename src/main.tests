@@ -477,6 +477,16 @@ test "a signal stops a moving pointer, and then ends the program" with scenarios
   })
 }
 
+test "Ctrl-Z stops a moving pointer, and ends the program" with scenarios {
+  with_each_steering(command => {
+    process = start_steering(command, "0,128\n")
+    process.signal(:tstp)
+    process.type_text("128,128\n")
+    expect process.wait_for_exit(10ms) == 148
+    expect process.stdout() == "-600,0\n0,0\n" and process.stderr() == ""
+  })
+}
+
 test "input that can't be read stops a moving pointer" with scenarios {
   with_each_steering(command => {
     process = start_steering(command, "")
