@@ -461,7 +461,13 @@ test "the end of the input stops a moving pointer" with scenarios {
 
 test "a signal stops a moving pointer, and then ends the program" with scenarios {
   with_each_steering(command => {
-    for (signal, exit_code) in [(SignalKind.int, 130), (:term, 143), (:hup, 129), (:quit, 131)] {
+    for (signal, exit_code) in [
+      (SignalKind.int, 130),
+      (:term, 143),
+      (:hup, 129),
+      (:quit, 131),
+      (:tstp, 148),
+    ] {
       for (input, output) in [
         ("0,128\n", "-600,0\n0,0\n"),
         ("0,128\n128,12", "-600,0\n0,0\n"),
