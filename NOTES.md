@@ -27,6 +27,7 @@ below. The rules win.
 13. Where the same fit without `--min-speed` goes at least that fast, the option changes nothing.
 14. No new fit is accepted where half or more of my pushes up, down, left or right don't get past
     that side of my zone.
+15. After Ctrl-Z, the last velocity printed is `0,0`, if any was printed.
 
 ## Other rules that a user would notice
 - Directions start from the stick's center, as in the old module, or with `--from-rest` from the
@@ -78,5 +79,7 @@ below. The rules win.
   as garbled. A failed read exits with 2.
 - SIGHUP and SIGQUIT stop the pointer as Ctrl-C and SIGTERM do. The program then ends by the signal.
   It waits as long as it takes for the last `0,0` to be written, unless a second Ctrl-C kills it.
+- Ctrl-Z waits in the same way, and then exits with 148. Only in the moment that the program takes
+  to start, before anything is printed, does it still suspend it.
 - If the C side crashes on a reading, that line gets `0,0`, and steering ends with exit code 101.
 - Nothing is printed after a failed write, since part of its line may have got through.

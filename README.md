@@ -75,13 +75,14 @@ held still,** well within every half second. A carriage return before the newlin
 
 - If the pointer is moving, one `0,0` stops it after half a second with no whole line. The next
   reading steers as usual.
-- It's also stopped when the input ends or can't be read, and on Ctrl-C or SIGTERM.
+- It's also stopped when the input ends or can't be read, and on Ctrl-C, Ctrl-Z or SIGTERM. Ctrl-Z
+  ends steering, and doesn't suspend it.
 - A garbled line gets `0,0` and a message, and steering goes on. A last line with no newline is
   garbled, and so is a line with more than 100 bytes before its newline, as soon as it's too long.
 
 **A killed program can't stop the pointer,** as after `kill -9` or a second Ctrl-C, and nor can one
-whose output fails, or that's suspended by Ctrl-Z. So the program that moves the pointer should stop
-it when its own input ends or goes quiet.
+whose output fails, or that's suspended by `kill -STOP`. So the program that moves the pointer should
+stop it when its own input ends or goes quiet, and on Ctrl-Z if it's in the same pipeline.
 
 The exit code is 1 for a refusal or a garbled reading, and 2 for a bad option, or a file or input
 that can't be used.
@@ -155,7 +156,7 @@ against mix-ups, and not against someone who can edit the folder and work out a 
 don't cover the program itself crashing or being killed or suspended, or a call to the C code that
 never returns. Any of those can leave the pointer moving.
 - When steering ends, the last velocity printed is `0,0`, if any was printed, unless a write failed.
-  That a signal or the end of the input ends it is only tested.
+  That Ctrl-Z, another signal or the end of the input ends it is only tested.
 - Only a well-formed line moves the pointer. That's two whole numbers from 0 to 255, x and then y,
   with a comma between them and a newline after at most 100 bytes. Spaces around a number are fine.
 - A line gets one answer, at its newline or its 101st byte, before any later input is looked at. No
@@ -181,4 +182,5 @@ the page in a browser. A script checks the spec's three rules, the heading and t
 also works out the approval code from what that printed.
 
 Steering's output and its timing are compared with a plain model, on generated lines, parts of lines
-and pauses. Scripts send the built program a silence, a SIGTERM and a line of 200 MB.
+and pauses. Scripts send the built program a silence, a SIGTERM and a line of 200 MB. They
+also send Ctrl-C and Ctrl-Z, both to it and to its process group.

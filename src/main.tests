@@ -493,6 +493,15 @@ test "Ctrl-Z stops a moving pointer, and ends the program" with scenarios {
   })
 }
 
+test "Ctrl-Z just as the input ends isn't taken for a clean end" with scenarios {
+  with_each_steering(command => {
+    process = start_steering(command, "0,128\n")
+    process.close_input()
+    process.signal(:tstp)
+    expect process.wait_for_exit(10ms) == 148 and process.stdout() == "-600,0\n0,0\n"
+  })
+}
+
 test "input that can't be read stops a moving pointer" with scenarios {
   with_each_steering(command => {
     process = start_steering(command, "")
@@ -514,6 +523,7 @@ CrashesAtRest is OldModule {
 
   fn curve(self, _position: Position) -> Velocity { Velocity { x: -600, y: 0 } }
   fn curve_each(self, _positions: [Position]) -> List<Velocity> { [] }
+  fn ignore_ctrl_z(self) {}
 }
 
 test "a crash of the old module stops a moving pointer"

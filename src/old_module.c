@@ -1,6 +1,8 @@
 // The glue between old_module.stet and the older module, which knows nothing of Stet.
 // files: legacy
 // cc: -Ilegacy legacy/joystick.c
+#include <signal.h>
+
 #include "joystick.h"
 #include "stet.h"
 
@@ -22,3 +24,5 @@ static VelocityList old_module_curve_each(PositionList positions) {
   }
   return velocities;
 }
+
+static void old_module_ignore_ctrl_z(void) { signal(SIGTSTP, SIG_IGN); }

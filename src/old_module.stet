@@ -8,6 +8,9 @@ pub port OldModule {
 
   // The same for many positions, since each call crosses into another process.
   curve_each(positions: [Position]) readonly -> List<Velocity>
+
+  // Ctrl-Z reaches that process too, and a call never returns while it's suspended.
+  ignore_ctrl_z()
 }
 
 // A crash of the C side is a panic. These two fail instead, so that steering can stop the pointer.

@@ -2,10 +2,11 @@
 import io
 import sockets
 import tasks
+import unix { SignalKind }
 import ./approval { Approved }
 import ./grid { Position, Reading, Velocity }
 import ./lines { Line, Splitter }
-import ./old_module
+import ./old_module { OldModule }
 
 spec fn spells(line: [u8], reading: Reading) -> Bool {
   line.cut(',') is (x, some(y))
@@ -80,6 +81,7 @@ pub fn with_old_curve() -> Bool { steer(position => old_module.isolated_curve(po
 fn steer(respond: fn(Position) -> Velocity fails tasks.StopReport) -> Bool {
   // However steering ends, it leaves the pointer still, unless the output itself has failed.
   claim move_pointer failed _ or pointer_is_still()
+  claim before tasks.Exit.quit(_) { pointer_is_still() }
 
   // All that's printed is a line's answer, or a stop for a pointer that's moving.
   claim never uses Stdout except [move_pointer]
@@ -89,8 +91,7 @@ fn steer(respond: fn(Position) -> Velocity fails tasks.StopReport) -> Bool {
 
   var session = Session {}
 
-  // With any shorter grace period, a reader that had stalled would never get the last 0,0.
-  (_, received) = sockets.until_signal([:int, :term, :hup, :quit], forever, () => {
+  until_interrupted(() => {
     session.answer_lines(respond) catch e {
       session.stop()
       fail e
@@ -99,8 +100,29 @@ fn steer(respond: fn(Position) -> Velocity fails tasks.StopReport) -> Bool {
     session.stop()
   })
 
-  if received is some(signal) { Signals.exit_with_signal(signal) }
   session.all_were_readings
+}
+
+// Cancels the work at Ctrl-C, Ctrl-Z or a request to stop, and has that signal end the program.
+fn until_interrupted<E>(work: fn() fails E) {
+  // With any shorter grace period, a reader that had stalled would never get the last 0,0.
+  (_, received) =
+    sockets.until_signal([:int, :term, :hup, :quit], forever, () => until_ctrl_z(work))
+
+  if received is some(signal) { Signals.exit_with_signal(signal) }
+}
+
+// until_signal can't take :tstp, since that isn't a request to stop.
+fn until_ctrl_z<E>(work: fn() fails E) {
+  OldModule.ignore_ctrl_z()
+  sockets.receive_signals([:tstp], signals => {
+    var heard: SignalKind? = none
+    tasks.cancel_when_with(edit heard, work, (edit signal) => { signal = signals.next() })
+
+    // One may have come just as the input ended. Quitting from in here leaves no moment at which
+    // a second one could suspend the program.
+    if (heard else signals.next(wait: 0s)) is some(signal) { tasks.quit(signal.exit_code()) }
+  })
 }
 
 // How long a velocity stands with no whole line after it.

@@ -18,7 +18,7 @@ check() {
   signal=$1 wanted=$2 group=$3 sender=$4
   shift 4
   echo "$signal to $group$*, from $sender"
-  env --default-signal "$PROGRAM" "$@" < readings > velocities &
+  env --default-signal "$PROGRAM" "$@" < readings > velocities 2> messages &
   steering=$!
   trap 'kill -KILL -- -$steering' EXIT
   exec 3> readings 4< velocities
@@ -35,6 +35,7 @@ check() {
   exit_code=0
   wait "$steering" || exit_code=$?
   test "$exit_code" = "$wanted"
+  test ! -s messages
 
   trap - EXIT
   exec 3>&- 4<&-
