@@ -585,6 +585,29 @@ test "a last line with no newline is garbled, even if it looks whole" with scena
   })
 }
 
+const no_more_reports = "joyfit: more garbled lines won't be reported\n"
+
+test "only 50 garbled lines are reported, and all are answered" with scenarios {
+  with_each_steering(command => {
+    expect run_command(command, input: "176,128\n" + "x\n".repeat(50) + "0,128\n")
+      == CommandResult {
+        exit_code: 1,
+        stdout: "108,0\n" + "0,0\n".repeat(50) + "-600,0\n0,0\n",
+        stderr: List.filled_by(50, at => garbled(at + 2)).join(""),
+      }
+
+    // Good lines don't restart the count.
+    for count in [51, 52, 60] {
+      expect run_command(command, input: "x\n176,128\n".repeat(count) + "0,128\n")
+        == CommandResult {
+          exit_code: 1,
+          stdout: "0,0\n108,0\n".repeat(count) + "-600,0\n0,0\n",
+          stderr: List.filled_by(50, at => garbled(2 * at + 1)).join("") + no_more_reports,
+        }
+    }
+  })
+}
+
 test "a byte-order mark is allowed only at the start of the input" with scenarios {
   with_tool(() => {
     expect run_command("old-curve", input: "\u{feff}0,128\n\u{feff}0,128\n")
