@@ -89,6 +89,10 @@ fn steer(respond: fn(Position) -> Velocity fails tasks.StopReport) -> Bool {
   claim never uses Session.send except [Session.answer]
   claim before Session.stop(stopping) { stopping.stop_due is none or not pointer_is_still() }
 
+  // Whatever the input is, there are too few messages to fill a pipe that nobody reads.
+  claim Log.line.calls.size <= 51
+  claim never uses Stderr
+
   var session = Session {}
 
   until_interrupted(() => {
