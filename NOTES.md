@@ -28,6 +28,7 @@ below. The rules win.
 14. No new fit is accepted where half or more of my pushes up, down, left or right don't get past
     that side of my zone.
 15. After Ctrl-Z, the last velocity printed is `0,0`, if any was printed.
+16. However many lines are garbled, they bring 51 messages at most, and each still gets its answer.
 
 ## Other rules that a user would notice
 - Directions start from the stick's center, as in the old module, or with `--from-rest` from the
@@ -71,7 +72,7 @@ below. The rules win.
   approved one in use, and `steer` reads it once, as it starts.
 - If approved.json or the old curve changes what any position does, `steer` refuses to start.
 - A garbled line is answered with `0,0` and then reported. Steering goes on once standard error has
-  taken the message.
+  taken the message. A run's 51 fit in a pipe, but one that's already full still holds it up.
 - A carriage return counts toward a line's 100 bytes. So does a byte-order mark, which is allowed
   only at the start of the input.
 - The half second of silence starts once the latest answer has been written.

@@ -79,6 +79,8 @@ held still,** well within every half second. A carriage return before the newlin
   ends steering, and doesn't suspend it.
 - A garbled line gets `0,0` and a message, and steering goes on. A last line with no newline is
   garbled, and so is a line with more than 100 bytes before its newline, as soon as it's too long.
+- Only a run's first 50 garbled lines are reported. The 51st brings a message that says so, and the
+  rest just get their `0,0`.
 
 **A killed program can't stop the pointer,** as after `kill -9` or a second Ctrl-C, and nor can one
 whose output fails, or that's suspended by `kill -STOP`. So the program that moves the pointer should
@@ -165,6 +167,7 @@ never returns. Any of those can leave the pointer moving.
 - The only other thing printed is a `0,0` that stops a moving pointer. That half a second of silence
   brings one, and no sooner, is only tested.
 - `steer` stops the pointer before it reports a garbled line.
+- However many lines are garbled, they bring 51 messages at most.
 
 ## What's only tested or checked
 The C code isn't proved, and nor is its glue. It runs in a sandbox, and the range of its answers is
@@ -182,5 +185,6 @@ the page in a browser. A script checks the spec's three rules, the heading and t
 also works out the approval code from what that printed.
 
 Steering's output and its timing are compared with a plain model, on generated lines, parts of lines
-and pauses. Scripts send the built program a silence, a SIGTERM and a line of 200 MB. They
-also send Ctrl-C and Ctrl-Z, both to it and to its process group.
+and pauses. Scripts send the built program a silence, a SIGTERM, a line of 200 MB, and
+100,000 garbled lines whose messages nobody reads. They also send Ctrl-C and Ctrl-Z, both to it and
+to its process group.

@@ -104,7 +104,7 @@ fn steer(respond: fn(Position) -> Velocity fails tasks.StopReport) -> Bool {
     session.stop()
   })
 
-  session.all_were_readings
+  session.garbled_count == 0
 }
 
 // Cancels the work at Ctrl-C, Ctrl-Z or a request to stop, and has that signal end the program.
@@ -132,15 +132,21 @@ fn until_ctrl_z<E>(work: fn() fails E) {
 // How long a velocity stands with no whole line after it.
 const max_silence = 500ms
 
+// Steering waits while standard error is full, so a run's messages have to fit in a pipe.
+const max_reported_lines = 50
+
 type Session {
   line_number: Int = 0,
-  all_were_readings: Bool = true,
+  garbled_count: Size = 0,
   stop_due: MonotonicTime? = none,  // set while the pointer is moving
 }
 
 spec fn Session.tracks_pointer(self) -> Bool {
   (@stop_due is none) == (move_pointer failed _ or pointer_is_still())
 }
+
+// How many messages the garbled lines so far have brought.
+spec fn Session.message_count(self) -> Int { min(@garbled_count, 51) }
 
 spec fn split_lines_are_answered() -> Bool {
   Session.answer.calls.size == Splitter.push.calls.count(call => call.result is some(some(_)))
@@ -149,6 +155,7 @@ spec fn split_lines_are_answered() -> Bool {
 // Goes on until the input ends or a signal comes.
 fn Session.answer_lines(edit self, respond: fn(Position) -> Velocity fails tasks.StopReport) {
   claim if old @stop_due is none { @tracks_pointer() }
+  claim Log.line.calls.size == @message_count() - old @message_count()
 
   // Until the input ends, the line that's answered is the one that was just split off.
   claim before Session.answer(_, line, _) {
@@ -167,12 +174,14 @@ fn Session.answer_lines(edit self, respond: fn(Position) -> Velocity fails tasks
   loop {
     invariant if old @stop_due is none { @tracks_pointer() and move_pointer never failed _ }
     invariant split_lines_are_answered()
+    invariant Log.line.calls.size == @message_count() - old @message_count()
 
     time_left = @stop_due.map(due => due - Clock.monotonic()) else forever
     match tasks.limit_waits(time_left, () => Stdin.read(65_536)) {
       :ok(chunk) => for byte in chunk {
         invariant if old @stop_due is none { @tracks_pointer() and move_pointer never failed _ }
         invariant split_lines_are_answered()
+        invariant Log.line.calls.size == @message_count() - old @message_count()
 
         line = splitter.push(byte) else continue
         if tasks.is_canceled() { return }
@@ -210,8 +219,12 @@ fn Session.answer(edit self, line: Line, respond: fn(Position) -> Velocity fails
     @send(velocity)
   } else {
     @send(grid.still)
-    Log.line("joyfit: line {@line_number}: expected X,Y, each from 0 to 255")
-    @all_were_readings = false
+    @garbled_count += 1
+    if @garbled_count <= max_reported_lines {
+      Log.line("joyfit: line {@line_number}: expected X,Y, each from 0 to 255")
+    } else if @garbled_count == max_reported_lines + 1 {
+      Log.line("joyfit: more garbled lines won't be reported")
+    }
   }
 }
 
