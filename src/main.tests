@@ -1041,6 +1041,18 @@ test "a bad minimum speed is refused, and nothing is written" with scenarios {
   })
 }
 
+test "a minimum above the top speed is a bad option, whatever the folder holds" with scenarios {
+  (top_speed, minimum) = each((300, 600), (599, 600), (2, 3), (32766, 32767))
+  with_tool(() => {
+    write_past()
+    for name in ["sam", "missing"] {
+      outcome = run_command("fit {name} --top-speed {top_speed} --min-speed {minimum} --from-rest")
+      expect outcome.exit_code == 2 and outcome.stdout == "" and has_no_fit()
+      expect outcome.stderr.contains("--min-speed is above --top-speed")
+    }
+  })
+}
+
 test "a minimum changes only the unlocked pushes that were slower" with scenarios {
   set_time_limit(120s)
   with_tool(() => {
