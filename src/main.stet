@@ -95,6 +95,13 @@ fn run(command: Command) -> u8 {
     command is :fit(named, options) and path == named.path() and options.are_kept_by(proposal)
   }
 
+  // The minimum that a new fit shows is one that the pointer really gets.
+  claim before folder.save_proposal(_, proposal, _) {
+    if proposal.min_speed is some(minimum) {
+      every speed: profile.Speed { proposal.raised(speed) >= minimum }
+    }
+  }
+
   // Only `approve` saves an approval, and it goes by the code that the user typed.
   claim before folder.approve(path, typed) {
     command is :approve(named, code) and path == named.path() and typed == code
