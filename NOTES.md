@@ -1,12 +1,10 @@
 # Notes
 
 ## Open questions
-`--min-speed` is to raise every slow push past the resting zone, but that clashes with two rules
-below. The rules win.
+`--min-speed` is to raise every slow push past the resting zone, but that clashes with a rule
+below. The rule wins.
 - Should a lock give way to the minimum? Today it doesn't (rule 2), so a small push in a locked
   direction still crawls.
-- Should a minimum above the top speed be refused? Today it's accepted, and saved and shown as it
-  was typed, but every unlocked push goes at the top speed (rule 3).
 
 ## Rules that must always hold
 1. While the stick is inside my resting zone, the pointer doesn't move.
@@ -63,8 +61,10 @@ below. The rules win.
 - Beside a lock, a push too small to move the old curve may stay still, even outside the resting
   zone, unless the fit has a minimum speed.
 - The top speed is from 2 to 32,767, and limits the length of the velocity, not each axis.
-- The minimum speed is from 2 to 32,767 too. It's compared with the speed after easing, and before
+- The minimum speed is from 2 to the top speed. It's compared with the speed after easing, and before
   that's shared between x and y. So rounding can leave a velocity a little short of it.
+- A minimum above the top speed is refused before any samples are read. In a fit that's already
+  saved, it makes every unlocked push go at the top speed.
 - The minimum changes no zone, reach or table. Only a fit that has one shows it, straight after the
   top speed.
 - The approval code is only on the map, and may be typed in either case.

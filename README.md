@@ -35,7 +35,7 @@ zone's edge on that side.
 | Option of `fit` | What it chooses |
 |-|-|
 | `--top-speed N` | The fastest that the pointer may go, in pixels a second. It's required. |
-| `--min-speed N` | The slowest that a push in an unlocked direction goes, from 2 to 32,767 pixels a second. |
+| `--min-speed N` | The slowest that a push in an unlocked direction goes, from 2 pixels a second to the top speed. |
 | `--lock DIRECTION` | A direction that keeps the old curve, such as `up` or `down-left`. Repeat it for more. The old curve goes up to 600, so a lock needs a top speed of about that. |
 | `--resting-zone LEFT RIGHT UP DOWN` | How far the resting zone extends, from 0 to 30 steps of four counts. By default it's one step beyond the resting samples. |
 | `--from-rest` | Aims the pointer from where the hand rests, and not from the stick's center. |
@@ -48,9 +48,8 @@ summary, the map and the code go by it, and `steer` needs no option.
 
 **A higher minimum makes small targets harder to hit.**
 
-Your locks and your top speed come first. A locked direction keeps the old curve, however slow, so
-unlock it to give it the minimum. A minimum above the top speed makes every unlocked push go at the
-top speed.
+Your locks come first. A locked direction keeps the old curve, however slow, so unlock it to give it
+the minimum. A minimum above the top speed is a bad option, but the two may be equal.
 
 ## If your hand rests off-center
 Use `--from-rest` if the pointer veers toward the side where your hand rests, as when a push
@@ -114,6 +113,7 @@ the line from the origin straight that way, and the direction covers 22.5 degree
 
 **The fit,** for any samples and choices.
 - The proposal that's saved has the top speed, minimum, locks and zone that were given as options.
+- Its minimum is never above its top speed.
 - A minimum changes no zone, rest point, reach or table.
 - Every row of the two files is used as a sample.
 - A default zone holds the center and every resting sample, with just one step to spare.

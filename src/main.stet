@@ -34,7 +34,7 @@ data FitOptions {
   lock: List<Direction>,                            // keep the old curve in this direction
   resting_zone: (Extent, Extent, Extent, Extent)?,  // in steps; by default, around the samples
   from_rest: Bool,                                  // aim from where the hand rests
-}
+} where (min_speed else top_speed) <= top_speed, "--min-speed is above --top-speed"
 
 Command is cli.Cli
 

@@ -1053,6 +1053,14 @@ test "a minimum above the top speed is a bad option, whatever the folder holds" 
   })
 }
 
+test "a minimum may equal the top speed" with scenarios {
+  speed = each(2, 32767)
+  with_tool(() => {
+    approve_fit("fit sam --top-speed {speed} --min-speed {speed}")
+    expect run_command("steer sam", input: "148,128\n").stdout == "{speed},0\n0,0\n"
+  })
+}
+
 test "a minimum changes only the unlocked pushes that were slower" with scenarios {
   set_time_limit(120s)
   with_tool(() => {
@@ -1060,7 +1068,7 @@ test "a minimum changes only the unlocked pushes that were slower" with scenario
     fit = "fit sam --top-speed 600 --lock right --resting-zone 1 1 1 1"
     approve_fit(fit)
     plain = velocities_from("steer sam")
-    for minimum in [2, 60, 600, 32767] {
+    for minimum in [2, 60, 600] {
       approve_fit("{fit} --min-speed {minimum}")
       raised = velocities_from("steer sam")
       wanted = F64(min(minimum, 600))
@@ -1077,6 +1085,13 @@ test "a minimum changes only the unlocked pushes that were slower" with scenario
         }
       }
     }
+
+    // An earlier version could save a minimum above the top speed, which only raises to that.
+    at_top_speed = velocities_from("steer sam")
+    saved = file_text("sam/approved.json")
+    expect saved.contains(`"min_speed":600`)
+    write_file("sam/approved.json", saved.replace(`"min_speed":600`, `"min_speed":32767`))
+    expect velocities_from("steer sam") == at_top_speed
   })
 }
 
@@ -1157,6 +1172,7 @@ test "a fit is accepted if most pushes get past the edge, whatever a diagonal do
   with_tool(() => {
     write_past()
     expect run_command("{fit_from_rest} --min-speed 600") == CommandResult { stdout: past_summary }
+    expect run_command("fit sam --top-speed 599 --min-speed 600 --from-rest").exit_code == 2
     expect run_command("approve sam 694a331e") == CommandResult { stdout: "Approved.\n" }
   })
 }
@@ -1178,5 +1194,13 @@ const saved_short_of_edge: Str = embed "../testdata/short_of_edge.json"
 test "a saved fit still works, though its pushes left would be refused" with scenarios {
   with_tool(() => {
     check_earlier_fit(saved_short_of_edge, "156,120\n80,128\n", "-300,-120\n-600,0\n0,0\n")
+  })
+}
+
+const saved_minimum_above_top: Str = embed "../testdata/minimum_above_top.json"
+
+test "a saved fit still works, though its minimum would be refused" with scenarios {
+  with_tool(() => {
+    check_earlier_fit(saved_minimum_above_top, "148,128\n80,128\n", "300,0\n-300,0\n0,0\n")
   })
 }

@@ -19,7 +19,7 @@ pub type Table = List<Speed> where it.size == resting_zone.max_push + 1
 pub type Curve = locked | fitted(Table)
 
 // `curves` is in the order of Direction.all. Only a fit with --from-rest has a rest point.
-// `min_speed` is as the user chose it, so it may be above the top speed.
+// `min_speed` may be above the top speed in a fit that an earlier version saved.
 pub data Profile {
   zone: Zone,
   top_speed: TopSpeed,

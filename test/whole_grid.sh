@@ -75,4 +75,4 @@ check_fit 0 0 60 --min-speed 60
 awk 'BEGIN { print "x,y"; for (i = 0; i < 500000; i++) print 140 + i % 11 "," 109 + i % 13 }' \
   > kim/resting.csv
 check_fit 4 -3 0 --from-rest
-check_fit 4 -3 640 --from-rest --min-speed 32767
+check_fit 4 -3 640 --from-rest --min-speed 640
