@@ -128,6 +128,17 @@ test "missing, empty and damaged samples are refused" with scenarios {
   })
 }
 
+test "a sample file with no heading is told that it needs one" with scenarios {
+  file = each("resting.csv", "reaching.csv")
+  with_tool(() => {
+    for contents in ["128,128\n132,128\n", "80,128\n200,128\n", ""] {
+      write_file("sam/{file}", contents)
+      expect run_command(fit_sam) == refusal(2, "{file}: the first line must be the heading x,y")
+      expect has_no_fit()
+    }
+  })
+}
+
 test "the map draws every position, as the summary counts it" with scenarios {
   with_tool(() => {
     expect run_command(fit_sam).exit_code == 0
