@@ -38,6 +38,8 @@ below. The rule wins.
   point outside its zone makes the file unusable.
 - A position counts as turned if its old and new velocities both move the pointer, and are more than
   22.5 degrees apart. Only a fit with `--from-rest` shows that count, its rest point and its aim.
+- A sample file's heading may have `x` and `y` in either order, among other columns, and after blank
+  lines. A file that isn't UTF-8 is told that, and not that it needs a heading.
 - The resting zone is drawn from the samples unless it's given. It's a box that always holds the
   center, and its edge is inside it.
 - A lock that's faster than the top speed is refused, and the message gives the lowest top speed

@@ -22,8 +22,8 @@ to the right, as before. A last `0,0` stops the pointer, since the input has end
 `out/joyfit old-curve` steers with the old module alone, for comparison.
 
 ## Your own samples
-A folder needs two CSV files with the columns `x,y`. Readings are from 0 to 255, and 128 is the
-center. As on a screen, y grows downward.
+A folder needs two CSV files, each with the heading `x,y` as its first line. Readings are from 0 to
+255, and 128 is the center. As on a screen, y grows downward.
 
 - **resting.csv** has readings taken while the hand rests on the stick.
 - **reaching.csv** has readings taken while holding a comfortable full push, a few in each

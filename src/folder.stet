@@ -45,8 +45,21 @@ fn read_positions(folder: Path, file: Str) -> List<Position> {
   }
 
   text = io.read_text(file_in(folder, file))
-  readings = csv.decode<Reading>(text, ',') catch e { fail Damaged { file, reason: "{e}" } }
+  readings = csv.decode<Reading>(text, ',') catch e {
+    reason = if has_heading(text) { "{e}" } else { "the first line must be the heading x,y" }
+    fail Damaged { file, reason }
+  }
+
   old_module.center_each(readings)
+}
+
+// Whether the first row names both columns. It overlooks a stray quote or carriage return, which
+// has a better message of its own.
+fn has_heading(text: Str) -> Bool {
+  repaired = csv.repair(text, ',', csv.Leniency { quotes: :allow_stray, allow_lone_cr: true })
+  var rows = csv.reader(repaired, ',')
+  has_row = rows.next() catch _ { false }
+  has_row and rows.row.has("x") and rows.row.has("y")
 }
 
 // A crash between the two saves leaves the earlier map, whose code won't approve a different fit.
