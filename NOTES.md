@@ -1,10 +1,7 @@
 # Notes
 
 ## Open questions
-`--min-speed` is to raise every slow push past the resting zone, but that clashes with a rule
-below. The rule wins.
-- Should a lock give way to the minimum? Today it doesn't (rule 2), so a small push in a locked
-  direction still crawls.
+None.
 
 ## Rules that must always hold
 1. While the stick is inside my resting zone, the pointer doesn't move.

@@ -29,6 +29,8 @@ A folder needs two CSV files, each with the heading `x,y` as its first line. Rea
 - **reaching.csv** has readings taken while holding a comfortable full push, a few in each
   direction. Leave out the way there and back.
 
+**One stray sample can widen the zone or set a reach, so check both on the map.**
+
 A fit is refused if half or more of your pushes up, down, left or right don't get past the resting
 zone's edge on that side.
 
@@ -46,7 +48,8 @@ goes at 60, the way that you push. Each axis is rounded toward zero, so a small 
 down-right gives `42,42`. Faster pushes stay as they are. The minimum is part of the fit, so the
 summary, the map and the code go by it, and `steer` needs no option.
 
-**A higher minimum makes small targets harder to hit.**
+**A higher minimum makes small targets harder to hit.** A minimum also speeds up any drift outside a
+chosen zone.
 
 Your locks come first. A locked direction keeps the old curve, however slow, so unlock it to give it
 the minimum. A minimum above the top speed is a bad option, but the two may be equal.
@@ -71,6 +74,8 @@ device and moving the real pointer are left to the programs on either side.
 
 **The sender must end each reading with a newline, and must keep repeating it while the stick is
 held still,** well within every half second. A carriage return before the newline is fine.
+
+**Part of a line can look like a whole reading, so start `steer` before the sender.**
 
 - If the pointer is moving, one `0,0` stops it after half a second with no whole line. The next
   reading steers as usual.

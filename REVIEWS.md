@@ -1,4 +1,6 @@
 # Reviews
+The owner has settled questions 1 to 13 below. The program was changed for 1, 7, 8 and 12, and the
+rest stay as they were. README.md gives the limits behind 4, 11 and 13.
 
 ## 2027-01-08, at b62af7c
 **No bug was found.**
