@@ -60,8 +60,8 @@ None.
 - Beside a lock, a push too small to move the old curve may stay still, even outside the resting
   zone, unless the fit has a minimum speed.
 - The top speed is from 2 to 32,767, and limits the length of the velocity, not each axis.
-- The minimum speed is from 2 to the top speed. It's compared with the speed after easing, and before
-  that's shared between x and y. So rounding can leave a velocity a little short of it.
+- The minimum speed is from 2 to the top speed. It's compared with the speed after easing, and
+  before that's shared between x and y. So rounding can leave a velocity a little short of it.
 - A minimum above the top speed is refused before any samples are read. In a fit that's already
   saved, it makes every unlocked push go at the top speed.
 - The minimum changes no zone, reach or table. Only a fit that has one shows it, straight after the

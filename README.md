@@ -87,8 +87,8 @@ held still,** well within every half second. A carriage return before the newlin
   rest just get their `0,0`.
 
 **A killed program can't stop the pointer,** as after `kill -9` or a second Ctrl-C, and nor can one
-whose output fails, or that's suspended by `kill -STOP`. So the program that moves the pointer should
-stop it when its own input ends or goes quiet, and on Ctrl-Z if it's in the same pipeline.
+whose output fails, or that's suspended by `kill -STOP`. So the program that moves the pointer
+should stop it when its own input ends or goes quiet, and on Ctrl-Z if it's in the same pipeline.
 
 The exit code is 1 for a refusal or a garbled reading, and 2 for a bad option, or a file or input
 that can't be used.
@@ -190,6 +190,6 @@ the page in a browser. A script checks the spec's three rules, the heading and t
 also works out the approval code from what that printed.
 
 Steering's output and its timing are compared with a plain model, on generated lines, parts of lines
-and pauses. Scripts send the built program a silence, a SIGTERM, a line of 200 MB, and
-100,000 garbled lines whose messages nobody reads. They also send Ctrl-C and Ctrl-Z, both to it and
-to its process group.
+and pauses. Scripts send the built program a silence, a SIGTERM, a line of 200 MB, and 100,000
+garbled lines whose messages nobody reads. They also send Ctrl-C and Ctrl-Z, both to it and to its
+process group.
