@@ -1,31 +1,21 @@
 // These tests run the real main on a simulated machine, with the real C module.
+import sim
+import tasks
+import unix { SignalKind }
 import server/scenarios {
   CommandResult, HostProcess, check_all_or_nothing, check_concurrent, read_file, run_command,
   start_command, write_file,
 }
-import sim
-import tasks
-import unix { SignalKind }
 import ./grid { Position, Reading, Velocity }
 import ./old_module { OldModule }
 import ./page_reading { Area, Page, Picture, Spot, read_page }
-
-const resting: [u8] = embed "../example/resting.csv"
-const reaching: [u8] = embed "../example/reaching.csv"
-
-fn with_tool(scene: fn()) {
-  scenarios.run(
-    main,
-    autostart: false,
-    files: [("sam/resting.csv", resting), ("sam/reaching.csv", reaching)],
-    scene,
-  )
+import ./end_to_end/hands {
+  fit_from_down_left, write_hand_barely_reaching_left, write_hand_resting_down_left,
+  write_hand_resting_right, write_samples,
 }
-
-const fit_sam = "fit sam --top-speed 600 --lock right --lock down-right"
-
-fn refusal(exit_code: u8, message: Str) -> CommandResult {
-  CommandResult { exit_code, stderr: "joyfit: {message}\n" }
+import ./end_to_end/harness {
+  approve_fit, code_from, file_text, fit_from_rest, fit_sam, has_no_fit, heading_of, refusal,
+  slow_fit, speed_of, velocities_from, with_tool,
 }
 
 test "the old module steers" with scenarios {
@@ -155,25 +145,11 @@ test "the map draws every position, as the summary counts it" with scenarios {
   })
 }
 
-fn file_text(path: Str) -> Text { read_file(path) else panic("the file was saved") }
-
-// Runs a fit, and returns the code on its map.
-fn code_from(fit: Str) -> Text {
-  expect run_command(fit).exit_code == 0
-  (_, some(rest)) = file_text("sam/map.html").cut_text(`id="code">`) else panic("a map has a code")
-  rest.first_bytes(8)
-}
-
-fn approve_fit(fit: Str) {
-  expect run_command("approve sam {code_from(fit)}") == CommandResult { stdout: "Approved.\n" }
-}
-
 // At rest, at Sam's reach to the left, and part of the way to the right.
-const readings = "144,132\n80,128\n176,128\n"
+const sam_readings = "144,132\n80,128\n176,128\n"
 const sam_steers = CommandResult { stdout: "0,0\n-600,0\n108,0\n0,0\n" }
-const slow_fit = "fit sam --top-speed 200"
 
-fn steer_sam() -> CommandResult { run_command("steer sam", input: readings) }
+fn steer_sam() -> CommandResult { run_command("steer sam", input: sam_readings) }
 
 test "a fit steers only once it's approved" with scenarios {
   with_tool(() => {
@@ -207,25 +183,6 @@ test "every picture has the fit's marks, and the page has its numbers" with scen
     expect page.legend.map(((_, words)) => words)
       == printed[17..22].map(line => line.words().list().join(" "))
   })
-}
-
-// What a command prints for each position, in rows from the top left.
-fn velocities_from(command: Str) -> List<(Int, Int)> {
-  var input = ""
-  for y in 4..256 by 4 {
-    for x in 4..256 by 4 { input.add("{x},{y}\n") }
-  }
-
-  var lines = run_command(command, input: input).stdout.lines()
-  expect lines.pop() == "0,0"  // The last position is a push, so the end has to stop the pointer.
-  lines.map(line => {
-    [x, y] = line.split(',').filter_map(axis => axis.to_int()) else panic("a velocity has two axes")
-    (x, y)
-  })
-}
-
-fn speed_of(velocity: (Int, Int)) -> F64 {
-  F64(velocity.0 * velocity.0 + velocity.1 * velocity.1).sqrt()
 }
 
 fn words_for(before: (Int, Int), after: (Int, Int)) -> Str {
@@ -423,7 +380,7 @@ test "a saved rest point outside its zone makes the file unusable" with scenario
       for (x, exit_code) in [(4, 1), (5, 2)] {
         rest_point = `"rest_point":{"y":0,"x":` + "{x}" + `},`
         write_file("sam/{file}", saved.replace(`"zone"`, rest_point + `"zone"`))
-        outcome = run_command(command, input: readings)
+        outcome = run_command(command, input: sam_readings)
         expect outcome.exit_code == exit_code and outcome.stdout == ""
         expect outcome.stderr.contains("rest point") == (exit_code == 2)
       }
@@ -724,29 +681,7 @@ test "an approval during another fit accepts only its own map" with scenarios {
   with_tool(() => check_concurrent("approve sam {code_from(fit_sam)}", slow_fit))
 }
 
-// The readings are separated by spaces.
-fn write_samples(resting_readings: Str, reaching_readings: Str) {
-  write_file("sam/resting.csv", "x,y {resting_readings} ".replace(" ", "\n"))
-  write_file("sam/reaching.csv", "x,y {reaching_readings} ".replace(" ", "\n"))
-}
-
-// A hand that rests 6 steps to the right.
-fn write_tilt() {
-  write_samples(
-    "148,128 152,132 156,124",
-    "152,88 180,100 192,128 180,156 152,168 124,156 112,128 124,100",
-  )
-}
-
-// A hand that rests 6 steps to the left and 3 down.
-fn write_lean() {
-  write_samples("92,140 104,144 108,140 112,148", "104,76 104,140 168,140 4,176 104,188")
-}
-
-const fit_from_rest = "fit sam --top-speed 600 --from-rest"
-const fit_lean = "fit sam --top-speed 700 --from-rest --lock up --resting-zone 7 1 1 6"
-
-const tilt_summary = """
+const resting_right_summary = """
   Top speed: 600 pixels a second.
   Resting zone, in steps: 1 left, 8 right, 2 up, 2 down.
   Rest point, in steps: 6 right, 0 down.
@@ -779,8 +714,8 @@ const tilt_summary = """
 
 test "a fit from the rest point steers from there" with scenarios {
   with_tool(() => {
-    write_tilt()
-    expect run_command(fit_from_rest) == CommandResult { stdout: tilt_summary }
+    write_hand_resting_right()
+    expect run_command(fit_from_rest) == CommandResult { stdout: resting_right_summary }
     expect run_command("approve sam f9f08a35") == CommandResult { stdout: "Approved.\n" }
 
     input = "152,128\n152,88\n152,104\n124,156\n128,128\n112,128\n160,96\n"
@@ -789,7 +724,7 @@ test "a fit from the rest point steers from there" with scenarios {
   })
 }
 
-const lean_summary = """
+const resting_down_left_summary = """
   Top speed: 700 pixels a second.
   Resting zone, in steps: 7 left, 1 right, 1 up, 6 down.
   Rest point, in steps: 6 left, 3 down.
@@ -822,8 +757,8 @@ const lean_summary = """
 
 test "a lock from the rest point keeps its old heading" with scenarios {
   with_tool(() => {
-    write_lean()
-    expect run_command(fit_lean) == CommandResult { stdout: lean_summary }
+    write_hand_resting_down_left()
+    expect run_command(fit_from_down_left) == CommandResult { stdout: resting_down_left_summary }
     expect run_command("approve sam 28872702") == CommandResult { stdout: "Approved.\n" }
 
     input = "104,88\n128,116\n128,88\n4,140\n168,140\n104,140\n"
@@ -844,10 +779,6 @@ test "for a hand that rests at the center, the option only adds two lines" with 
 }
 
 expect summary.steps_to(Position { x: 0, y: -2 }) == "0 right, 2 up"
-
-fn has_no_fit() -> Bool {
-  read_file("sam/proposal.json") is none and read_file("sam/map.html") is none
-}
 
 test "a fit from the rest point that's refused writes nothing" with scenarios {
   with_tool(() => {
@@ -874,8 +805,8 @@ test "a fit from the rest point that's refused writes nothing" with scenarios {
 
 test "every picture of a fit from the rest point has its marks" with scenarios {
   with_tool(() => {
-    write_lean()
-    expect run_command(fit_lean).exit_code == 0
+    write_hand_resting_down_left()
+    expect run_command(fit_from_down_left).exit_code == 0
     page = sam_page()
     expect page.pictures.map(picture => picture.caption) == ["What changes", "Aim", "Before", "Now"]
     for picture in page.pictures {
@@ -890,8 +821,6 @@ test "every picture of a fit from the rest point has its marks" with scenarios {
     expect page.legend.last()?.1 == "Turned by more than 22.5 degrees: 300."
   })
 }
-
-fn heading_of(velocity: (Int, Int)) -> F64 { F64(velocity.1).atan2(F64(velocity.0)).to_degrees() }
 
 fn spot_at(index: Int) -> Spot { Spot { x: index % 63 * 10 - 310, y: index / 63 * 10 - 310 } }
 
@@ -923,8 +852,8 @@ test "the map shows the aim and the locks that steer once it's approved" with sc
       write_samples("132,128", "124,128")
       approve_fit("{fit_from_rest} --lock left --resting-zone 0 2 0 0")
     } else {
-      write_lean()
-      approve_fit(fit_lean)
+      write_hand_resting_down_left()
+      approve_fit(fit_from_down_left)
     }
 
     before = velocities_from("old-curve")
@@ -952,7 +881,7 @@ test "the map shows the aim and the locks that steer once it's approved" with sc
   })
 }
 
-const raised_summary = """
+const minimum_summary = """
   Top speed: 600 pixels a second.
   Minimum speed: 60 pixels a second.
   Resting zone, in steps: 2 left, 2 right, 2 up, 2 down.
@@ -987,7 +916,7 @@ test "a small push goes at the minimum speed" with scenarios {
     )
 
     expect run_command("fit sam --top-speed 600 --min-speed 60")
-      == CommandResult { stdout: raised_summary }
+      == CommandResult { stdout: minimum_summary }
     expect file_text("sam/map.html")
       .contains("<p>Top speed: 600 pixels a second.</p><p>Minimum speed: 60 pixels a second.</p>")
     expect run_command("approve sam 987c38a2") == CommandResult { stdout: "Approved.\n" }
@@ -999,7 +928,7 @@ test "a small push goes at the minimum speed" with scenarios {
   })
 }
 
-const raised_tilt_summary = """
+const minimum_from_rest_summary = """
   Top speed: 500 pixels a second.
   Minimum speed: 100 pixels a second.
   Resting zone, in steps: 1 left, 8 right, 2 up, 2 down.
@@ -1034,7 +963,7 @@ test "a raised push heads along the line from the rest point" with scenarios {
   with_tool(() => {
     write_samples("148,128 152,132 156,124", "152,48 232,128 152,184 80,128")
     expect run_command("fit sam --top-speed 500 --min-speed 100 --from-rest")
-      == CommandResult { stdout: raised_tilt_summary }
+      == CommandResult { stdout: minimum_from_rest_summary }
     expect run_command("approve sam 14e7ab41") == CommandResult { stdout: "Approved.\n" }
 
     input = "152,116\n164,128\n120,128\n140,140\n160,116\n152,80\n152,128\n"
@@ -1055,7 +984,7 @@ test "a bad minimum speed is refused, and nothing is written" with scenarios {
 test "a minimum above the top speed is a bad option, whatever the folder holds" with scenarios {
   (top_speed, minimum) = each((300, 600), (599, 600), (2, 3), (32766, 32767))
   with_tool(() => {
-    write_past()
+    write_hand_barely_reaching_left()
     for name in ["sam", "missing"] {
       outcome = run_command("fit {name} --top-speed {top_speed} --min-speed {minimum} --from-rest")
       expect outcome.exit_code == 2 and outcome.stdout == "" and has_no_fit()
@@ -1143,7 +1072,7 @@ test "a push that leaves the zone only by veering is refused, locked or not" wit
   })
 }
 
-const past_summary = """
+const barely_left_summary = """
   Top speed: 600 pixels a second.
   Minimum speed: 600 pixels a second.
   Resting zone, in steps: 1 left, 13 right, 1 up, 1 down.
@@ -1174,15 +1103,11 @@ const past_summary = """
 
   """
 
-// Two of the three pushes left get past the zone's left edge, and the one up-left doesn't.
-fn write_past() {
-  write_samples("176,128", "176,60 240,128 176,220 136,120 120,128 120,116 140,100")
-}
-
 test "a fit is accepted if most pushes get past the edge, whatever a diagonal does" with scenarios {
   with_tool(() => {
-    write_past()
-    expect run_command("{fit_from_rest} --min-speed 600") == CommandResult { stdout: past_summary }
+    write_hand_barely_reaching_left()
+    expect run_command("{fit_from_rest} --min-speed 600")
+      == CommandResult { stdout: barely_left_summary }
     expect run_command("fit sam --top-speed 599 --min-speed 600 --from-rest").exit_code == 2
     expect run_command("approve sam 694a331e") == CommandResult { stdout: "Approved.\n" }
   })

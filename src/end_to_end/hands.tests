@@ -1,0 +1,31 @@
+// Other hands than the example's. Each replaces the samples in Sam's folder.
+import server/scenarios { write_file }
+
+// The readings are separated by spaces.
+pub fn write_samples(resting_readings: Str, reaching_readings: Str) {
+  write_file("sam/resting.csv", "x,y {resting_readings} ".replace(" ", "\n"))
+  write_file("sam/reaching.csv", "x,y {reaching_readings} ".replace(" ", "\n"))
+}
+
+// A hand that rests 6 steps to the right.
+pub fn write_hand_resting_right() {
+  write_samples(
+    "148,128 152,132 156,124",
+    "152,88 180,100 192,128 180,156 152,168 124,156 112,128 124,100",
+  )
+}
+
+// A hand that rests 6 steps to the left and 3 down.
+pub fn write_hand_resting_down_left() {
+  write_samples("92,140 104,144 108,140 112,148", "104,76 104,140 168,140 4,176 104,188")
+}
+
+// For the hand that rests down-left. The zone leaves out one of its resting samples.
+pub const fit_from_down_left =
+  "fit sam --top-speed 700 --from-rest --lock up --resting-zone 7 1 1 6"
+
+// A hand that rests 12 steps to the right. Two of its three pushes left get past the zone's left
+// edge, and its one push up-left doesn't.
+pub fn write_hand_barely_reaching_left() {
+  write_samples("176,128", "176,60 240,128 176,220 136,120 120,128 120,116 140,100")
+}

@@ -1,0 +1,64 @@
+// The tests in this folder run the real main on a simulated machine, with the real C module. These
+// are the steps that they share. The user is Sam, whose folder starts with the samples in example/.
+import server/scenarios { CommandResult, read_file, run_command }
+import ../main
+
+const resting: [u8] = embed "../../example/resting.csv"
+const reaching: [u8] = embed "../../example/reaching.csv"
+
+pub fn with_tool(scene: fn()) {
+  scenarios.run(
+    main.main,
+    autostart: false,
+    files: [("sam/resting.csv", resting), ("sam/reaching.csv", reaching)],
+    scene,
+  )
+}
+
+pub const fit_sam = "fit sam --top-speed 600 --lock right --lock down-right"
+pub const slow_fit = "fit sam --top-speed 200"
+pub const fit_from_rest = "fit sam --top-speed 600 --from-rest"
+
+pub fn refusal(exit_code: u8, message: Str) -> CommandResult {
+  CommandResult { exit_code, stderr: "joyfit: {message}\n" }
+}
+
+pub fn has_no_fit() -> Bool {
+  read_file("sam/proposal.json") is none and read_file("sam/map.html") is none
+}
+
+pub fn file_text(path: Str) -> Text { read_file(path) else panic("the file was saved") }
+
+// Runs a fit, and returns the code on its map.
+pub fn code_from(fit: Str) -> Text {
+  expect run_command(fit).exit_code == 0
+  (_, some(rest)) = file_text("sam/map.html").cut_text(`id="code">`) else panic("a map has a code")
+  rest.first_bytes(8)
+}
+
+pub fn approve_fit(fit: Str) {
+  expect run_command("approve sam {code_from(fit)}") == CommandResult { stdout: "Approved.\n" }
+}
+
+// What a command prints for each position, in rows from the top left.
+pub fn velocities_from(command: Str) -> List<(Int, Int)> {
+  var input = ""
+  for y in 4..256 by 4 {
+    for x in 4..256 by 4 { input.add("{x},{y}\n") }
+  }
+
+  var lines = run_command(command, input: input).stdout.lines()
+  expect lines.pop() == "0,0"  // The last position is a push, so the end has to stop the pointer.
+  lines.map(line => {
+    [x, y] = line.split(',').filter_map(axis => axis.to_int()) else panic("a velocity has two axes")
+    (x, y)
+  })
+}
+
+pub fn speed_of(velocity: (Int, Int)) -> F64 {
+  F64(velocity.0 * velocity.0 + velocity.1 * velocity.1).sqrt()
+}
+
+pub fn heading_of(velocity: (Int, Int)) -> F64 {
+  F64(velocity.1).atan2(F64(velocity.0)).to_degrees()
+}
