@@ -19,6 +19,35 @@ pub const fit_sam = "fit sam --top-speed 600 --lock right --lock down-right"
 pub const slow_fit = "fit sam --top-speed 200"
 pub const fit_from_rest = "fit sam --top-speed 600 --from-rest"
 
+// What `fit_sam` prints.
+pub const sam_summary = """
+  Top speed: 600 pixels a second.
+  Resting zone, in steps: 2 left, 4 right, 1 up, 3 down.
+
+  Direction            Reach  Samples  Speed before  Speed now
+  up                      14        5           161        600
+  up-right                18        5           300        600
+  right (locked)          24        5           497        497
+  down-right (locked)     21        5           418        418
+  down                    19        5           320        600
+  down-left               12        5           172        600
+  left                    10        5           108        600
+  up-left                  8        5            77        600
+  Reach is in steps beyond the resting zone.
+  Speeds are for a straight push that far, in pixels a second.
+  Before is the old curve, and not a fit that was approved earlier. A lock keeps the old curve.
+
+  Of the stick's 3969 positions:
+    1381  exactly as before
+    2545  faster
+      23  slower
+      17  now still
+       3  now moving
+
+  Open map.html to see the changes, and the code to approve.
+
+  """
+
 pub fn refusal(exit_code: u8, message: Str) -> CommandResult {
   CommandResult { exit_code, stderr: "joyfit: {message}\n" }
 }
