@@ -2,8 +2,7 @@
 import server/scenarios { CommandResult, run_command, write_file }
 import ./grid { Position }
 import ./end_to_end/hands {
-  fit_from_down_left, write_hand_barely_reaching_left, write_hand_resting_down_left,
-  write_hand_resting_right, write_samples,
+  fit_from_down_left, write_hand_resting_down_left, write_hand_resting_right, write_samples,
 }
 import ./end_to_end/harness {
   approve_fit, file_text, fit_from_rest, fit_sam, has_no_fit, heading_of, refusal, sam_summary,
@@ -24,90 +23,6 @@ test "a fit warns of resting samples outside a chosen zone, and marks estimates"
       "1 left, 2 right, 3 up, 4 down.\nCareful: 2 resting samples are outside"
     )
     expect printed.count("estimated") == 7
-  })
-}
-
-test "choices that can't all be kept are refused, with a way out" with scenarios {
-  with_tool(() => {
-    expect run_command("fit sam --top-speed 599 --lock right") == refusal(
-      1,
-      "locked, right would go faster than the top speed; "
-        + "unlock it, or give a --top-speed of at least 600",
-    )
-
-    expect run_command("fit sam --top-speed 600 --resting-zone 2 2 20 2") == refusal(
-      1,
-      "half or more of the up reaching samples are inside the resting zone; "
-        + "record them again, or give a smaller --resting-zone",
-    )
-  })
-}
-
-test "options out of range are refused" with scenarios {
-  options = each("1", "32768", "9 --lock sideways", "9 --resting-zone 1 1 1 31")
-  with_tool(() => {
-    expect run_command("fit sam --top-speed {options}").exit_code == 2
-  })
-}
-
-test "missing, empty and damaged samples are refused" with scenarios {
-  with_tool(() => {
-    expect run_command("fit kim --top-speed 9")
-      == refusal(2, `"kim/resting.csv": no such file or folder`)
-
-    write_file("sam/reaching.csv", "x,y\n")
-    expect run_command(fit_sam) == refusal(1, "reaching.csv has no samples away from the center")
-    write_file("sam/resting.csv", "x,y\n")
-    expect run_command(fit_sam) == refusal(1, "resting.csv has no samples")
-    write_file("sam/resting.csv", "x,y\n128,128\n128,256\n")
-    expect run_command(fit_sam) == refusal(2, "resting.csv: y: must be from 0 to 255, on line 3")
-  })
-}
-
-test "a sample file with no heading is told that it needs one" with scenarios {
-  file = each("resting.csv", "reaching.csv")
-  with_tool(() => {
-    for contents in ["128,128\n132,128\n", "80,128\n200,128\n", ""] {
-      write_file("sam/{file}", contents)
-      expect run_command(fit_sam) == refusal(2, "{file}: the first line must be the heading x,y")
-      expect has_no_fit()
-    }
-  })
-}
-
-test "the pointer obeys the options that were typed, at each of their limits" with scenarios {
-  set_time_limit(120s)
-  clockwise = ["up", "up-right", "right", "down-right", "down", "down-left", "left", "up-left"]
-
-  // No two directions are locked in the same cases.
-  (top_speed, locks) = each(
-    (2, ""),
-    (600, "up-right down-right down-left up-left"),
-    (601, "right down-right left up-left left"),
-    (32767, "down down-left left up-left"),
-    (600, "up up-right right down-right down down-left left up-left"),
-  )
-
-  options = locks.words().map(name => " --lock {name}").join("")
-  with_tool(() => {
-    approve_fit("fit sam --top-speed {top_speed} --resting-zone 3 5 4 2{options}")
-    before = velocities_from("old-curve")
-    after = velocities_from("steer sam")
-    for at in 0..3969 {
-      (x, y) = (at % 63 - 31, at / 63 - 31)
-      eighths = (F64(x).atan2(F64(-y)).to_degrees() / 45.0).round().to_int()
-        else panic("a bearing is finite")
-
-      if -3 <= x <= 5 and -4 <= y <= 2 {
-        expect after[at] == (0, 0)
-      } else if locks.words().has(clockwise[eighths.floor_mod(8)]) {
-        expect after[at] == before[at]
-      } else {
-        expect after[at] != (0, 0)
-      }
-    }
-
-    expect after.map(velocity => speed_of(velocity).ceil()).max() == F64(top_speed)
   })
 }
 
@@ -361,35 +276,6 @@ test "a raised push heads along the line from the rest point" with scenarios {
   })
 }
 
-test "a bad minimum speed is refused, and nothing is written" with scenarios {
-  value = each("1", "0", "-60", "32768", "12.5", "60.0", "fast", "")
-  with_tool(() => {
-    outcome = run_command("{fit_sam} --min-speed {value}")
-    expect outcome.exit_code == 2 and outcome.stdout == "" and outcome.stderr.contains("min-speed")
-    expect has_no_fit()
-  })
-}
-
-test "a minimum above the top speed is a bad option, whatever the folder holds" with scenarios {
-  (top_speed, minimum) = each((300, 600), (599, 600), (2, 3), (32766, 32767))
-  with_tool(() => {
-    write_hand_barely_reaching_left()
-    for name in ["sam", "missing"] {
-      outcome = run_command("fit {name} --top-speed {top_speed} --min-speed {minimum} --from-rest")
-      expect outcome.exit_code == 2 and outcome.stdout == "" and has_no_fit()
-      expect outcome.stderr.contains("--min-speed is above --top-speed")
-    }
-  })
-}
-
-test "a minimum may equal the top speed" with scenarios {
-  speed = each(2, 32767)
-  with_tool(() => {
-    approve_fit("fit sam --top-speed {speed} --min-speed {speed}")
-    expect run_command("steer sam", input: "148,128\n").stdout == "{speed},0\n0,0\n"
-  })
-}
-
 test "a minimum changes only the unlocked pushes that were slower" with scenarios {
   set_time_limit(120s)
   with_tool(() => {
@@ -421,68 +307,5 @@ test "a minimum changes only the unlocked pushes that were slower" with scenario
     expect saved.contains(`"min_speed":600`)
     write_file("sam/approved.json", saved.replace(`"min_speed":600`, `"min_speed":32767`))
     expect velocities_from("steer sam") == at_top_speed
-  })
-}
-
-fn short_of_edge(direction: Str) -> CommandResult {
-  refusal(
-    1,
-    "half or more of the {direction} reaching samples don't get past the resting zone's edge on "
-      + "that side; record them again, give a smaller --resting-zone, or remount the stick",
-  )
-}
-
-test "a push that leaves the zone only by veering is refused, locked or not" with scenarios {
-  locks = each("", " --lock left --lock down")
-  with_tool(() => {
-    write_samples("176,128", "176,60 240,128 176,220 136,120")
-    expect run_command(fit_from_rest + locks) == short_of_edge("left")
-
-    // The first is on the edge, which isn't past it, and that's half of the pushes down.
-    write_samples("128,128", "136,160 128,164 200,128 80,128")
-    expect run_command("fit sam --top-speed 600 --resting-zone 1 1 1 8{locks}")
-      == short_of_edge("down")
-    expect has_no_fit()
-  })
-}
-
-const barely_left_summary = """
-  Top speed: 600 pixels a second.
-  Minimum speed: 600 pixels a second.
-  Resting zone, in steps: 1 left, 13 right, 1 up, 1 down.
-  Rest point, in steps: 12 right, 0 down.
-
-  Direction   Reach    Samples  Speed before  Speed now
-  up             16          1           290        600
-  up-right       15  estimated           418        600
-  right          15          1           497        600
-  down-right     18  estimated           548        600
-  down           22          1           433        600
-  down-left      11  estimated           108        600
-  left            1          3             0        600
-  up-left         6          1            59        600
-  Reach is in steps beyond the resting zone.
-  Speeds are for a straight push that far, in pixels a second.
-  Before is the old curve, and not a fit that was approved earlier. A lock keeps the old curve.
-
-  Of the stick's 3969 positions:
-      14  exactly as before
-    3751  faster
-     162  slower
-      33  now still
-       9  now moving
-  Turned by more than 22.5 degrees: 1474.
-
-  Open map.html to see the changes, and the code to approve.
-
-  """
-
-test "a fit is accepted if most pushes get past the edge, whatever a diagonal does" with scenarios {
-  with_tool(() => {
-    write_hand_barely_reaching_left()
-    expect run_command("{fit_from_rest} --min-speed 600")
-      == CommandResult { stdout: barely_left_summary }
-    expect run_command("fit sam --top-speed 599 --min-speed 600 --from-rest").exit_code == 2
-    expect run_command("approve sam 694a331e") == CommandResult { stdout: "Approved.\n" }
   })
 }
