@@ -66,6 +66,8 @@ pub fn steps_to(position: Position) -> Text {
   "{position.x.abs()} {sideways}, {position.y.abs()} {vertical}"
 }
 
+expect steps_to(Position { x: 0, y: -2 }) == "0 right, 2 up"
+
 fn facts_of(fit: Fit) -> List<Text> {
   zone = fit.profile.zone
   var facts: List<Text> = ["Top speed: {fit.profile.top_speed} pixels a second."]

@@ -7,6 +7,36 @@ pub fn write_samples(resting_readings: Str, reaching_readings: Str) {
   write_file("sam/reaching.csv", "x,y {reaching_readings} ".replace(" ", "\n"))
 }
 
+// A hand that rests at the center, with one push left and one right.
+pub fn write_hand_resting_at_center() { write_samples("128,128", "80,128 200,128") }
+
+// What a fit of that hand prints, with a top speed of 600.
+pub const resting_at_center_summary = """
+  Top speed: 600 pixels a second.
+  Resting zone, in steps: 1 left, 1 right, 1 up, 1 down.
+
+  Direction   Reach    Samples  Speed before  Speed now
+  up             14  estimated           161        600
+  up-right       14  estimated           172        600
+  right          17          1           223        600
+  down-right     14  estimated           172        600
+  down           14  estimated           161        600
+  down-left      14  estimated           172        600
+  left           11          1           108        600
+  up-left        14  estimated           172        600
+  Reach is in steps beyond the resting zone.
+  Speeds are for a straight push that far, in pixels a second.
+  Before is the old curve, and not a fit that was approved earlier. A lock keeps the old curve.
+
+  Of the stick's 3969 positions:
+     453  exactly as before
+    3504  faster
+      12  now moving
+
+  Open map.html to see the changes, and the code to approve.
+
+  """
+
 // A hand that rests 6 steps to the right.
 pub fn write_hand_resting_right() {
   write_samples(

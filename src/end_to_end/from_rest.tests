@@ -1,64 +1,10 @@
-// These tests run the real main on a simulated machine, with the real C module.
-import server/scenarios { CommandResult, run_command, write_file }
-import ./grid { Position }
-import ./end_to_end/hands {
-  fit_from_down_left, write_hand_resting_down_left, write_hand_resting_right, write_samples,
+// Fitting and steering with --from-rest. Its map is tested in map.tests.
+import server/scenarios { CommandResult, run_command }
+import ./hands {
+  fit_from_down_left, resting_at_center_summary, write_hand_resting_at_center,
+  write_hand_resting_down_left, write_hand_resting_right, write_samples,
 }
-import ./end_to_end/harness { fit_from_rest, fit_sam, has_no_fit, refusal, sam_summary, with_tool }
-
-test "a fit says what it changes" with scenarios {
-  with_tool(() => {
-    expect run_command(fit_sam) == CommandResult { stdout: sam_summary }
-  })
-}
-
-test "a fit warns of resting samples outside a chosen zone, and marks estimates" with scenarios {
-  with_tool(() => {
-    write_file("sam/reaching.csv", "y,x\n128,0\n")
-    printed = run_command("fit sam --top-speed 500 --resting-zone 1 2 3 4").stdout
-    expect printed.contains(
-      "1 left, 2 right, 3 up, 4 down.\nCareful: 2 resting samples are outside"
-    )
-    expect printed.count("estimated") == 7
-  })
-}
-
-const two_sample_summary = """
-  Top speed: 600 pixels a second.
-  Resting zone, in steps: 1 left, 1 right, 1 up, 1 down.
-
-  Direction   Reach    Samples  Speed before  Speed now
-  up             14  estimated           161        600
-  up-right       14  estimated           172        600
-  right          17          1           223        600
-  down-right     14  estimated           172        600
-  down           14  estimated           161        600
-  down-left      14  estimated           172        600
-  left           11          1           108        600
-  up-left        14  estimated           172        600
-  Reach is in steps beyond the resting zone.
-  Speeds are for a straight push that far, in pixels a second.
-  Before is the old curve, and not a fit that was approved earlier. A lock keeps the old curve.
-
-  Of the stick's 3969 positions:
-     453  exactly as before
-    3504  faster
-      12  now moving
-
-  Open map.html to see the changes, and the code to approve.
-
-  """
-
-test "a fit with just two reaching samples steers, and stops at the end" with scenarios {
-  with_tool(() => {
-    write_file("sam/resting.csv", "x,y\n128,128\n")
-    write_file("sam/reaching.csv", "x,y\n80,128\n200,128\n")
-    expect run_command("fit sam --top-speed 600") == CommandResult { stdout: two_sample_summary }
-    expect run_command("approve sam ca96ae6d") == CommandResult { stdout: "Approved.\n" }
-    expect run_command("steer sam", input: "128,128\n200,128\n80,128\n")
-      == CommandResult { stdout: "0,0\n600,0\n-600,0\n0,0\n" }
-  })
-}
+import ./harness { fit_from_rest, has_no_fit, refusal, with_tool }
 
 const resting_right_summary = """
   Top speed: 600 pixels a second.
@@ -148,16 +94,14 @@ test "a lock from the rest point keeps its old heading" with scenarios {
 
 test "for a hand that rests at the center, the option only adds two lines" with scenarios {
   with_tool(() => {
-    write_samples("128,128", "80,128 200,128")
+    write_hand_resting_at_center()
     expect run_command(fit_from_rest).stdout
-      == two_sample_summary
+      == resting_at_center_summary
         .replace("1 down.\n", "1 down.\nRest point, in steps: 0 right, 0 down.\n")
         .replace("now moving\n", "now moving\nTurned by more than 22.5 degrees: 0.\n")
     expect run_command("approve sam ca96ae6d").exit_code == 0
   })
 }
-
-expect summary.steps_to(Position { x: 0, y: -2 }) == "0 right, 2 up"
 
 test "a fit from the rest point that's refused writes nothing" with scenarios {
   with_tool(() => {
