@@ -1,3 +1,5 @@
+import ./protractor
+
 fn cell_with(before: (i16, i16), after: (i16, i16)) -> Cell {
   Cell {
     position: Position { x: 3, y: 4 },
@@ -27,7 +29,7 @@ expect not cell_with((3, 4), (0, 0)).is_turned_far()
 expect not cell_with((-32768, -32768), (-32768, -32768)).is_turned_far()
 
 test "a turn is far just when a protractor says so" (cell: Cell) {
-  headings = [cell.before, cell.after].map(each => F64(each.y).atan2(F64(each.x)).to_degrees())
-  both_move = cell.before != grid.still and cell.after != grid.still
-  expect cell.is_turned_far() == (both_move and 22.5 < (headings[0] - headings[1]).abs() < 337.5)
+  before = (Int(cell.before.x), Int(cell.before.y))
+  after = (Int(cell.after.x), Int(cell.after.y))
+  expect cell.is_turned_far() == protractor.are_far_apart(before, after)
 }

@@ -1,3 +1,5 @@
+import ./protractor
+
 expect direction_of(Offset { x: 0, y: 0 }) is none
 expect direction_of(Offset { x: 0, y: -1 }) == :up
 expect direction_of(Offset { x: 29, y: 12 }) == :right
@@ -7,13 +9,10 @@ expect Direction.up.turned(-1) == :up_left
 expect Direction.left.turned(3) == :up_right
 
 test "every offset has the direction that a protractor gives" {
-  clockwise = ["up", "up-right", "right", "down-right", "down", "down-left", "left", "up-left"]
   for y in -62..=62 {
     for x in -62..=62 {
       if x == 0 and y == 0 { continue }
-      bearing = F64(x).atan2(F64(-y)).to_degrees()
-      eighths = (bearing / 45.0).round().to_int() else panic("a bearing is finite")
-      expect direction_of(Offset { x, y })?.label == clockwise[eighths.floor_mod(8)]
+      expect direction_of(Offset { x, y })?.label == protractor.direction_name(x, y)
     }
   }
 }

@@ -1,6 +1,7 @@
 import ./drawn_samples
 import ./fitting { Choices, Samples }
 import ./page_reading { Area, Picture, Spot, read_page }
+import ./protractor
 
 test "the smallest change has a color of its own" {
   before = Velocity { x: 100, y: 0 }
@@ -37,15 +38,6 @@ fn square_drawn(x: grid.Coordinate, y: grid.Coordinate) -> Area {
   page = picture("", [square(Position { x, y }, "#ffffff", "")], unmarked)
   read_page(page.text()).pictures[0].squares[0].area
 }
-
-// The direction of a spot as the user sees it, where the top of the picture is up.
-fn seen_direction(spot: Spot) -> Text {
-  clockwise = ["up", "up-right", "right", "down-right", "down", "down-left", "left", "up-left"]
-  eighths = (bearing(spot) / 45.0).round().to_int() else panic("a bearing is finite")
-  clockwise[eighths.floor_mod(8)]
-}
-
-fn bearing(spot: Spot) -> F64 { F64(spot.x).atan2(F64(-spot.y)).to_degrees() }
 
 const lopsided = Zone { left: 1, right: 6, up: 0, down: 4 }
 const to_the_rim = [31; 8]
@@ -91,9 +83,10 @@ test "each direction is named on its own side, and only the locked say so" (
   locked: List<Direction>,
 ) {
   drawn = marks_drawn(lopsided, locked, to_the_rim)
-  expect Set.of(drawn.labels.map(each => seen_direction(each.spot))).size == 8
-  for each in drawn.labels {
-    name = seen_direction(each.spot)
+  sides = drawn.labels.map(each => protractor.direction_name(each.spot.x, each.spot.y))
+  expect Set.of(sides).size == 8
+  for at, each in drawn.labels {
+    name = sides[at]
     is_locked = locked.any(direction => direction.label == name)
     expect each.text == if is_locked { "{name} (locked)" } else { name }
 
@@ -107,7 +100,7 @@ test "the borders are drawn halfway between the directions" {
   ends = marks_drawn(lopsided, [], to_the_rim).borders
   for line in ends.chunks(2) { expect line[0] == Spot { x: -line[1].x, y: -line[1].y } }
 
-  bearings = ends.map(end => bearing(end)).sorted_by(degrees => degrees)
+  bearings = ends.map(end => protractor.bearing(end.x, end.y)).sorted_by(degrees => degrees)
   expect bearings.size == 8
   for at, degrees in bearings { expect (degrees - (45.0 * F64(at) - 157.5)).abs() < 0.2 }
 }
@@ -155,8 +148,7 @@ fn check_marks_from(x: Resting, y: Resting) {
   for position in grid.all_positions() {
     spot = Spot { x: position.x * 10, y: position.y * 10 }
     if spot == rest { continue }
-    expect drawn.labels_with(spot)
-      == [seen_direction(Spot { x: spot.x - rest.x, y: spot.y - rest.y })]
+    expect drawn.labels_with(spot) == [protractor.direction_name(spot.x - rest.x, spot.y - rest.y)]
   }
 }
 

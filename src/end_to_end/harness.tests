@@ -87,7 +87,3 @@ pub fn velocities_from(command: Str) -> List<(Int, Int)> {
 pub fn speed_of(velocity: (Int, Int)) -> F64 {
   F64(velocity.0 * velocity.0 + velocity.1 * velocity.1).sqrt()
 }
-
-pub fn heading_of(velocity: (Int, Int)) -> F64 {
-  F64(velocity.1).atan2(F64(velocity.0)).to_degrees()
-}

@@ -1,10 +1,11 @@
 // The map that a fit saves, read back from its HTML and compared with what the pointer does.
 import server/scenarios { read_file, run_command }
 import ../page_reading { Area, Page, Picture, Spot, read_page }
+import ../protractor
 import ./hands { fit_from_down_left, write_hand_resting_down_left, write_samples }
 import ./harness {
-  approve_fit, file_text, fit_from_rest, fit_sam, heading_of, sam_summary, slow_fit, speed_of,
-  velocities_from, with_tool,
+  approve_fit, file_text, fit_from_rest, fit_sam, sam_summary, slow_fit, speed_of, velocities_from,
+  with_tool,
 }
 
 fn sam_page() -> Page { read_page(file_text("sam/map.html")) }
@@ -188,7 +189,8 @@ fn check_arrows(page: Page, aim: Picture, words: Str, velocities: [(Int, Int)]) 
     velocity = velocities[(corner.y / 10 + 31) * 63 + corner.x / 10 + 31]
     if velocity == (0, 0) { continue }
     arrow = drawn.remove(0)
-    expect arrow.tail == corner and (arrow.degrees - heading_of(velocity)).abs() < 0.06
+    expect arrow.tail == corner
+    expect (arrow.degrees - protractor.heading(velocity.0, velocity.1)).abs() < 0.06
   }
 
   expect drawn.is_empty()
@@ -214,8 +216,7 @@ test "the map shows the aim and the locks that steer once it's approved" with sc
     var turned = List<Spot>()
     for at in 0..3969 {
       spot = spot_at(at)
-      turn = (heading_of(before[at]) - heading_of(after[at])).abs()
-      if before[at] != (0, 0) and after[at] != (0, 0) and 22.5 < turn < 337.5 { turned.push(spot) }
+      if protractor.are_far_apart(before[at], after[at]) { turned.push(spot) }
       if not aim.boxes[0].has(spot) and aim.labels_with(spot)[0].ends_with("(locked)") {
         expect after[at] == before[at]
       }

@@ -1,7 +1,8 @@
 // Fitting and steering with --min-speed.
 import server/scenarios { CommandResult, run_command, write_file }
+import ../protractor
 import ./hands { write_samples }
-import ./harness { approve_fit, file_text, heading_of, speed_of, velocities_from, with_tool }
+import ./harness { approve_fit, file_text, speed_of, velocities_from, with_tool }
 
 const minimum_summary = """
   Top speed: 600 pixels a second.
@@ -108,7 +109,7 @@ test "a minimum changes only the unlocked pushes that were slower" with scenario
       for at in 0..3969 {
         (x, y) = (at % 63 - 31, at / 63 - 31)
         is_resting = x.abs() <= 1 and y.abs() <= 1
-        is_locked = heading_of((x, y)).abs() < 22.5
+        is_locked = protractor.direction_name(x, y) == "right"
         if is_resting or is_locked or speed_of(plain[at]).ceil() >= wanted {
           expect raised[at] == plain[at]
         } else {

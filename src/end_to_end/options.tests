@@ -1,11 +1,11 @@
 // The limits on `fit`'s options. What --from-rest and --min-speed do is tested in their own files.
 import server/scenarios { run_command }
+import ../protractor
 import ./hands { write_hand_barely_reaching_left }
 import ./harness { approve_fit, fit_sam, has_no_fit, refusal, speed_of, velocities_from, with_tool }
 
 test "the pointer obeys the options that were typed, at each of their limits" with scenarios {
   set_time_limit(120s)
-  clockwise = ["up", "up-right", "right", "down-right", "down", "down-left", "left", "up-left"]
 
   // No two directions are locked in the same cases.
   (top_speed, locks) = each(
@@ -23,12 +23,9 @@ test "the pointer obeys the options that were typed, at each of their limits" wi
     after = velocities_from("steer sam")
     for at in 0..3969 {
       (x, y) = (at % 63 - 31, at / 63 - 31)
-      eighths = (F64(x).atan2(F64(-y)).to_degrees() / 45.0).round().to_int()
-        else panic("a bearing is finite")
-
       if -3 <= x <= 5 and -4 <= y <= 2 {
         expect after[at] == (0, 0)
-      } else if locks.words().has(clockwise[eighths.floor_mod(8)]) {
+      } else if locks.words().has(protractor.direction_name(x, y)) {
         expect after[at] == before[at]
       } else {
         expect after[at] != (0, 0)
