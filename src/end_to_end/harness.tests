@@ -68,22 +68,3 @@ pub fn code_from(fit: Str) -> Text {
 pub fn approve_fit(fit: Str) {
   expect run_command("approve sam {code_from(fit)}") == CommandResult { stdout: "Approved.\n" }
 }
-
-// What a command prints for each position, in rows from the top left.
-pub fn velocities_from(command: Str) -> List<(Int, Int)> {
-  var input = ""
-  for y in 4..256 by 4 {
-    for x in 4..256 by 4 { input.add("{x},{y}\n") }
-  }
-
-  var lines = run_command(command, input: input).stdout.lines()
-  expect lines.pop() == "0,0"  // The last position is a push, so the end has to stop the pointer.
-  lines.map(line => {
-    [x, y] = line.split(',').filter_map(axis => axis.to_int()) else panic("a velocity has two axes")
-    (x, y)
-  })
-}
-
-pub fn speed_of(velocity: (Int, Int)) -> F64 {
-  F64(velocity.0 * velocity.0 + velocity.1 * velocity.1).sqrt()
-}

@@ -4,9 +4,9 @@ import ../page_reading { Area, Page, Picture, Spot, read_page }
 import ../protractor
 import ./hands { fit_from_down_left, write_hand_resting_down_left, write_samples }
 import ./harness {
-  approve_fit, file_text, fit_from_rest, fit_sam, sam_summary, slow_fit, speed_of, velocities_from,
-  with_tool,
+  approve_fit, file_text, fit_from_rest, fit_sam, sam_summary, slow_fit, with_tool,
 }
+import ./sweep { Velocities, every_position, speed_of, velocities_from }
 
 fn sam_page() -> Page { read_page(file_text("sam/map.html")) }
 
@@ -99,22 +99,22 @@ test "each square of the map shows what the pointer does there once it's approve
     after = velocities_from("steer sam")
     page = sam_page()
     [changes, old_speeds, new_speeds] = page.pictures else panic("a map has three pictures")
-    expect before.size == 3969 and after.size == 3969
 
     for picture in page.pictures {
       view = picture.view else panic("a picture has a view")
       expect picture.squares.size == 3969
-      for at, square in picture.squares {
-        (left, top) = (at % 63 * 10 - 315, at / 63 * 10 - 315)
-        expect square.area == Area { left, top, right: left + 10, bottom: top + 10 }
+      for at, (x, y) in every_position() {
+        (left, top) = (10 * x - 5, 10 * y - 5)
+        expect picture.squares[at].area == Area { left, top, right: left + 10, bottom: top + 10 }
         expect view.has(Spot { x: left, y: top }) and view.has(Spot { x: left + 10, y: top + 10 })
       }
     }
 
     // A square has the legend's color for its change, and can't pass for any other.
-    for at, square in changes.squares {
-      words = words_for(before[at], after[at])
-      expect square.tip == "{words}: {speed_of(before[at]).ceil()} to {speed_of(after[at]).ceil()}"
+    for at, position in every_position() {
+      (square, was, now) = (changes.squares[at], before[position], after[position])
+      words = words_for(was, now)
+      expect square.tip == "{words}: {speed_of(was).ceil()} to {speed_of(now).ceil()}"
       for (color, item) in page.legend {
         if item.ends_with(words) {
           expect is_tint(square.fill, color)
@@ -126,9 +126,9 @@ test "each square of the map shows what the pointer does there once it's approve
 
     // White is still, and a faster square is never paler.
     for (squares, velocities) in [(old_speeds.squares, before), (new_speeds.squares, after)] {
-      for at, square in squares {
-        expect square.tip == "{speed_of(velocities[at]).ceil()}"
-        expect (square.fill == "#ffffff") == (velocities[at] == (0, 0))
+      for at, position in every_position() {
+        expect squares[at].tip == "{speed_of(velocities[position]).ceil()}"
+        expect (squares[at].fill == "#ffffff") == (velocities[position] == (0, 0))
       }
 
       by_speed = squares.sorted_by(square => square.tip.to_int() else panic("a speed is a number"))
@@ -166,18 +166,16 @@ test "a map's changes are from what steers today, unless it names the old curve"
     before = if names_old_curve { velocities_from("old-curve") } else { today }
     after = velocities_from("steer sam")
     squares = sam_page().pictures[0].squares
-    for at in 0..3969 {
-      expect squares[at].tip.starts_with(words_for(before[at], after[at]))
+    for at, position in every_position() {
+      expect squares[at].tip.starts_with(words_for(before[position], after[position]))
     }
   })
 }
 
 // The picture "Aim"
 
-fn spot_at(index: Int) -> Spot { Spot { x: index % 63 * 10 - 310, y: index / 63 * 10 - 310 } }
-
 // Compares the arrows that the key gives these words with the velocities at the reach's corners.
-fn check_arrows(page: Page, aim: Picture, words: Str, velocities: [(Int, Int)]) {
+fn check_arrows(page: Page, aim: Picture, words: Str, velocities: Velocities) {
   (sample, _) = page.key.first_where(((_, text)) => text.ends_with(words))
     else panic("the key explains each arrow")
 
@@ -186,7 +184,7 @@ fn check_arrows(page: Page, aim: Picture, words: Str, velocities: [(Int, Int)]) 
 
   var drawn = aim.arrows.filter(arrow => arrow.shape == sample.shape)
   for corner in aim.reach {
-    velocity = velocities[(corner.y / 10 + 31) * 63 + corner.x / 10 + 31]
+    velocity = velocities[(corner.x / 10, corner.y / 10)]
     if velocity == (0, 0) { continue }
     arrow = drawn.remove(0)
     expect arrow.tail == corner
@@ -214,11 +212,11 @@ test "the map shows the aim and the locks that steer once it's approved" with sc
     page = sam_page()
     aim = page.pictures[1]
     var turned = List<Spot>()
-    for at in 0..3969 {
-      spot = spot_at(at)
-      if protractor.are_far_apart(before[at], after[at]) { turned.push(spot) }
+    for position in every_position() {
+      spot = Spot { x: 10 * position.0, y: 10 * position.1 }
+      if protractor.are_far_apart(before[position], after[position]) { turned.push(spot) }
       if not aim.boxes[0].has(spot) and aim.labels_with(spot)[0].ends_with("(locked)") {
-        expect after[at] == before[at]
+        expect after[position] == before[position]
       }
     }
 

@@ -2,7 +2,8 @@
 import server/scenarios { CommandResult, run_command, write_file }
 import ../protractor
 import ./hands { write_samples }
-import ./harness { approve_fit, file_text, speed_of, velocities_from, with_tool }
+import ./harness { approve_fit, file_text, with_tool }
+import ./sweep { every_position, speed_of, velocities_from }
 
 const minimum_summary = """
   Top speed: 600 pixels a second.
@@ -106,16 +107,16 @@ test "a minimum changes only the unlocked pushes that were slower" with scenario
       approve_fit("{fit} --min-speed {minimum}")
       raised = velocities_from("steer sam")
       wanted = F64(min(minimum, 600))
-      for at in 0..3969 {
-        (x, y) = (at % 63 - 31, at / 63 - 31)
+      for position in every_position() {
+        (x, y) = position
         is_resting = x.abs() <= 1 and y.abs() <= 1
         is_locked = protractor.direction_name(x, y) == "right"
-        if is_resting or is_locked or speed_of(plain[at]).ceil() >= wanted {
-          expect raised[at] == plain[at]
+        if is_resting or is_locked or speed_of(plain[position]).ceil() >= wanted {
+          expect raised[position] == plain[position]
         } else {
           // Rounding takes less than one from each axis.
-          expect wanted - 2.0.sqrt() < speed_of(raised[at]) <= wanted
-          expect speed_of(raised[at]) >= speed_of(plain[at])
+          expect wanted - 2.0.sqrt() < speed_of(raised[position]) <= wanted
+          expect speed_of(raised[position]) >= speed_of(plain[position])
         }
       }
     }

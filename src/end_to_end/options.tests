@@ -2,7 +2,8 @@
 import server/scenarios { run_command }
 import ../protractor
 import ./hands { write_hand_barely_reaching_left }
-import ./harness { approve_fit, fit_sam, has_no_fit, refusal, speed_of, velocities_from, with_tool }
+import ./harness { approve_fit, fit_sam, has_no_fit, refusal, with_tool }
+import ./sweep { every_position, speed_of, velocities_from }
 
 test "the pointer obeys the options that were typed, at each of their limits" with scenarios {
   set_time_limit(120s)
@@ -21,18 +22,18 @@ test "the pointer obeys the options that were typed, at each of their limits" wi
     approve_fit("fit sam --top-speed {top_speed} --resting-zone 3 5 4 2{options}")
     before = velocities_from("old-curve")
     after = velocities_from("steer sam")
-    for at in 0..3969 {
-      (x, y) = (at % 63 - 31, at / 63 - 31)
+    for position in every_position() {
+      (x, y) = position
       if -3 <= x <= 5 and -4 <= y <= 2 {
-        expect after[at] == (0, 0)
+        expect after[position] == (0, 0)
       } else if locks.words().has(protractor.direction_name(x, y)) {
-        expect after[at] == before[at]
+        expect after[position] == before[position]
       } else {
-        expect after[at] != (0, 0)
+        expect after[position] != (0, 0)
       }
     }
 
-    expect after.map(velocity => speed_of(velocity).ceil()).max() == F64(top_speed)
+    expect after.map((_, velocity) => speed_of(velocity).ceil()).max() == F64(top_speed)
   })
 }
 
