@@ -155,15 +155,14 @@ test "a second fit says that before, and a lock, mean the old curve" with scenar
   })
 }
 
-test "a map's changes are from what steers today, unless it names the old curve" with scenarios {
+test "a map's changes are from the old curve, as it says, whatever steers today" with scenarios {
   set_time_limit(120s)
   (earlier, later) = each((fit_sam, slow_fit), (slow_fit, fit_sam), (fit_sam, fit_sam))
   with_tool(() => {
     approve_fit(earlier)
-    today = velocities_from("steer sam")
     approve_fit(later)
-    names_old_curve = file_text("sam/map.html").contains(old_curve_is_named)
-    before = if names_old_curve { velocities_from("old-curve") } else { today }
+    expect file_text("sam/map.html").contains(old_curve_is_named)
+    before = velocities_from("old-curve")
     after = velocities_from("steer sam")
     squares = sam_page().pictures[0].squares
     for at, position in every_position() {

@@ -106,7 +106,7 @@ test "a minimum changes only the unlocked pushes that were slower" with scenario
     for minimum in [2, 60, 600] {
       approve_fit("{fit} --min-speed {minimum}")
       raised = velocities_from("steer sam")
-      wanted = F64(min(minimum, 600))
+      wanted = F64(minimum)
       for position in every_position() {
         (x, y) = position
         is_resting = x.abs() <= 1 and y.abs() <= 1
