@@ -52,6 +52,10 @@ pub fn refusal(exit_code: u8, message: Str) -> CommandResult {
   CommandResult { exit_code, stderr: "joyfit: {message}\n" }
 }
 
+pub fn garbled(line_number: Int) -> Text {
+  "joyfit: line {line_number}: expected X,Y, each from 0 to 255\n"
+}
+
 pub fn has_no_fit() -> Bool {
   read_file("sam/proposal.json") is none and read_file("sam/map.html") is none
 }

@@ -28,6 +28,16 @@ test "a sample file with no heading is told that it needs one" with scenarios {
   })
 }
 
+test "resting samples that go out to the rim are refused" with scenarios {
+  with_tool(() => {
+    write_samples("128,128 248,128", "128,72 240,128 128,208 80,128")
+    expect run_command("fit sam --top-speed 600") == refusal(
+      1,
+      "the resting samples go out to the rim; record them again, or give --resting-zone",
+    )
+  })
+}
+
 fn short_of_edge(direction: Str) -> CommandResult {
   refusal(
     1,

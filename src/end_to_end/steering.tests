@@ -5,7 +5,7 @@ import unix { SignalKind }
 import server/scenarios { CommandResult, HostProcess, run_command, start_command }
 import ../grid { Position, Reading, Velocity }
 import ../old_module { OldModule }
-import ./harness { approve_fit, fit_sam, with_tool }
+import ./harness { approve_fit, fit_sam, garbled, with_tool }
 
 // Tries both commands that steer. They agree at the rim and to the right, where Sam has a lock.
 fn with_each_steering(scene: fn(Str)) {
@@ -34,10 +34,6 @@ test "the old module steers" with scenarios {
 }
 
 // Garbled lines
-
-fn garbled(line_number: Int) -> Text {
-  "joyfit: line {line_number}: expected X,Y, each from 0 to 255\n"
-}
 
 test "a garbled line stops the pointer, and steering goes on" with scenarios {
   with_tool(() => {
