@@ -10,7 +10,7 @@ pub table Change | label: Str {
   slower         | "slower"
   stopped        | "now still"
   started        | "now moving"
-  turned         | "the same speed, turned"
+  same_speed     | "the same speed, turned"
 }
 
 pub data Cell { position: Position, before: Velocity, after: Velocity }
@@ -25,7 +25,7 @@ pub fn Cell.change(self) -> Change {
   if @before == grid.still { return :started }
 
   gain = @after.speed_squared() - @before.speed_squared()
-  if gain > 0 { :faster } else if gain < 0 { :slower } else { :turned }
+  if gain > 0 { :faster } else if gain < 0 { :slower } else { :same_speed }
 }
 
 // Whether both velocities move the pointer, and the angle between them is more than 22.5 degrees.

@@ -16,7 +16,7 @@ expect change((-3, 4), (-3, 5)) == :faster
 expect change((-3, 4), (-2, 4)) == :slower
 expect change((3, 4), (0, 0)) == :stopped
 expect change((0, 0), (0, 1)) == :started
-expect change((3, 4), (4, 3)) == :turned
+expect change((3, 4), (4, 3)) == :same_speed
 expect change((3, 4), (-4, 3)).label == "the same speed, turned"
 
 // These are 22.48 and 22.504 degrees.

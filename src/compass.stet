@@ -15,7 +15,7 @@ pub table Direction | label: Str   | x: Int | y: Int {
 }
 
 // The direction that's this many eighths of a turn clockwise from this one.
-pub fn Direction.turned(self, eighths: Int) -> Direction {
+pub fn Direction.rotated(self, eighths: Int) -> Direction {
   Direction.all[(Int(self) + eighths).floor_mod(8)]
 }
 
@@ -97,5 +97,5 @@ pub fn lean_of(offset: Offset) -> Lean {
   clockwise = direction.x * offset.y - direction.y * offset.x
 
   // At the border, clockwise / along is 100 / 241.4.
-  Lean { toward: direction.turned(clockwise.sign()), percent: 241 * clockwise.abs() / along }
+  Lean { toward: direction.rotated(clockwise.sign()), percent: 241 * clockwise.abs() / along }
 }

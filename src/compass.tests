@@ -5,8 +5,8 @@ expect direction_of(Offset { x: 0, y: -1 }) == :up
 expect direction_of(Offset { x: 29, y: 12 }) == :right
 expect direction_of(Offset { x: 12, y: 5 }) == :down_right
 
-expect Direction.up.turned(-1) == :up_left
-expect Direction.left.turned(3) == :up_right
+expect Direction.up.rotated(-1) == :up_left
+expect Direction.left.rotated(3) == :up_right
 
 test "every offset has the direction that a protractor gives" {
   for y in -62..=62 {

@@ -401,7 +401,7 @@ fn nearest_reach(from: Direction, way: Int, known: [Reach?]) -> Reach {
   for eighths in 1..8 {
     invariant first_known(known, Int(from), way, 1) == first_known(known, Int(from), way, eighths)
 
-    if known[Int(from.turned(way * eighths))] is some(reach) { return reach }
+    if known[Int(from.rotated(way * eighths))] is some(reach) { return reach }
   }
 
   panic("some other direction was measured")

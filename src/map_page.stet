@@ -24,7 +24,7 @@ pub fn render(fit: Fit, response: Response, cells: [Cell], overview: Summary) ->
   changes = picture("What changes", cells.map(cell => change_square(cell, fastest)), marks)
   before = cells.map(cell => speed_square(cell.position, cell.before, fastest))
   after = cells.map(cell => speed_square(cell.position, cell.after, fastest))
-  aim: Html = if overview.turned_count is some(count) {
+  aim: Html = if overview.turned_far_count is some(count) {
     aim_section(count, cells, reach_cells(fit, response, cells), marks)
   } else {
     ""
@@ -62,9 +62,9 @@ pub fn render(fit: Fit, response: Response, cells: [Cell], overview: Summary) ->
     """
 }
 
-fn aim_section(turned_count: Int, cells: [Cell], corners: [Cell], marks: Marks) -> Html {
-  turned = cells.filter(cell => cell.is_turned_far())
-  squares = turned.map(cell => square(cell.position, turned_fill, summary.turned_label))
+fn aim_section(turned_far_count: Int, cells: [Cell], corners: [Cell], marks: Marks) -> Html {
+  turned_far = cells.filter(cell => cell.is_turned_far())
+  squares = turned_far.map(cell => square(cell.position, turned_far_fill, summary.turned_far_label))
   arrows = corners.flat_map(cell => {
     [arrow(:before, cell.position, cell.before), arrow(:now, cell.position, cell.after)]
   })
@@ -80,7 +80,7 @@ fn aim_section(turned_count: Int, cells: [Cell], corners: [Cell], marks: Marks) 
   """
     <h2>Aim</h2>
     {picture("Aim", squares, Marks { ..marks, shapes })}
-    <ul><li>{swatch(turned_fill)} {summary.turned_label}: {turned_count}.</li>
+    <ul><li>{swatch(turned_far_fill)} {summary.turned_far_label}: {turned_far_count}.</li>
     {Arrow.all.map(kind => arrow_key(kind))}</ul>
     <p>The arrows start at the corners of your reach. Where the pointer is still, there's no
     arrow.</p>
@@ -89,7 +89,7 @@ fn aim_section(turned_count: Int, cells: [Cell], corners: [Cell], marks: Marks) 
 }
 
 // It's pale, so that the arrows show on it.
-const turned_fill = "#c9a7f0"
+const turned_far_fill = "#c9a7f0"
 
 // Each shape starts at 0,0 and points to the right. The thin one is longer, so that both show where
 // the heading hasn't changed.
@@ -136,12 +136,12 @@ data Color { red: Int, green: Int, blue: Int }
 
 // Blue and orange can be told apart with the common kinds of color blindness.
 table color_of(change: Change) -> Color {
-  :same    => Color { red: 228, green: 228, blue: 228 }
-  :faster  => Color { red: 0, green: 100, blue: 190 }
-  :slower  => Color { red: 220, green: 100, blue: 0 }
-  :stopped => Color { red: 60, green: 60, blue: 60 }
-  :started => Color { red: 200, green: 40, blue: 150 }
-  :turned  => Color { red: 240, green: 220, blue: 40 }
+  :same       => Color { red: 228, green: 228, blue: 228 }
+  :faster     => Color { red: 0, green: 100, blue: 190 }
+  :slower     => Color { red: 220, green: 100, blue: 0 }
+  :stopped    => Color { red: 60, green: 60, blue: 60 }
+  :started    => Color { red: 200, green: 40, blue: 150 }
+  :same_speed => Color { red: 240, green: 220, blue: 40 }
 }
 
 const speed_color = Color { red: 10, green: 125, blue: 95 }

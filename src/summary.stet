@@ -8,12 +8,12 @@ import ./response { Response }
 import ./grid { Position }
 
 // `rows` has a row for each direction, under `headings`. Only a fit with a rest point counts the
-// positions that are turned.
+// positions that are turned by more than 22.5 degrees.
 pub data Summary {
   facts: List<Text>,
   rows: List<List<Text>>,
   counts: List<(Change, Int)>,
-  turned_count: Int?,
+  turned_far_count: Int?,
 }
 
 pub const headings: List<Text> = ["Direction", "Reach", "Samples", "Speed before", "Speed now"]
@@ -25,7 +25,7 @@ pub const baseline = "Before is the old curve, and not a fit that was approved e
 pub const explanation = "Reach is in steps beyond the resting zone.\n"
   + "Speeds are for a straight push that far, in pixels a second."
 
-pub const turned_label = "Turned by more than 22.5 degrees"
+pub const turned_far_label = "Turned by more than 22.5 degrees"
 
 pub fn Summary.new(fit: Fit, response: Response, cells: [Cell]) -> Summary {
   rows = fit.reaches.map(measured => {
@@ -42,12 +42,12 @@ pub fn Summary.new(fit: Fit, response: Response, cells: [Cell]) -> Summary {
   })
 
   counts = Change.all.map(change => (change, cells.count(cell => cell.change() == change)))
-  turned_count = fit.profile.rest_point.map(_ => cells.count(cell => cell.is_turned_far()))
+  turned_far_count = fit.profile.rest_point.map(_ => cells.count(cell => cell.is_turned_far()))
   Summary {
     facts: facts_of(fit),
     rows,
     counts: counts.filter(((_, count)) => count > 0),
-    turned_count,
+    turned_far_count,
   }
 }
 
@@ -96,6 +96,6 @@ pub fn Summary.text(self) -> Text {
   var text = "{@facts.join("\n")}\n\n{directions}{explanation}\n{baseline}\n\n"
   text.add("Of the stick's {grid.position_count} positions:\n")
   for (change, count) in @counts { text.add("{"{count}".pad_start(6)}  {change.label}\n") }
-  if @turned_count is some(count) { text.add("{turned_label}: {count}.\n") }
+  if @turned_far_count is some(count) { text.add("{turned_far_label}: {count}.\n") }
   text
 }

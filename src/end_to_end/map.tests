@@ -210,18 +210,18 @@ test "the map shows the aim and the locks that steer once it's approved" with sc
     after = velocities_from("steer sam")
     page = sam_page()
     aim = page.pictures[1]
-    var turned = List<Spot>()
+    var turned_far = List<Spot>()
     for position in every_position() {
       spot = Spot { x: 10 * position.0, y: 10 * position.1 }
-      if protractor.are_far_apart(before[position], after[position]) { turned.push(spot) }
+      if protractor.are_far_apart(before[position], after[position]) { turned_far.push(spot) }
       if not aim.boxes[0].has(spot) and aim.labels_with(spot)[0].ends_with("(locked)") {
         expect after[position] == before[position]
       }
     }
 
     (color, words) = page.legend.last() else panic("a map has a legend")
-    expect words == "Turned by more than 22.5 degrees: {turned.size}."
-    expect aim.squares.map(square => square.area.middle()) == turned
+    expect words == "Turned by more than 22.5 degrees: {turned_far.size}."
+    expect aim.squares.map(square => square.area.middle()) == turned_far
     expect aim.squares.all(square => square.fill == color)
 
     check_arrows(page, aim, "before.", before)
