@@ -98,7 +98,7 @@ fn run(command: Command) -> u8 {
   // The minimum that a new fit shows is one that the pointer really gets.
   claim before folder.save_proposal(_, proposal, _) {
     if proposal.min_speed is some(minimum) {
-      every speed: profile.Speed { proposal.raised(speed) >= minimum }
+      every speed: profile.Speed { proposal.promised_speed(speed) >= minimum }
     }
   }
 

@@ -40,15 +40,15 @@ fn Curve.stays_within(self, top_speed: Int) -> Bool {
   }
 }
 
-// What the minimum makes of a speed. Claims use this and not `raise`, so that a slip there can't
-// change a rule as well.
-pub spec fn Profile.raised(self, speed: Int) -> Int {
+// What the minimum makes of a speed. Claims use this and not `apply_minimum`, so that a slip there
+// can't change a rule as well.
+pub spec fn Profile.promised_speed(self, speed: Int) -> Int {
   if @min_speed is some(minimum) and speed < minimum { min(minimum, @top_speed) } else { speed }
 }
 
 // Brings a slow speed up to the minimum, but never past the top speed.
-pub fn Profile.raise(self, speed: Speed) -> Speed {
-  claim if speed <= @top_speed { result == @raised(speed) }
+pub fn Profile.apply_minimum(self, speed: Speed) -> Speed {
+  claim if speed <= @top_speed { result == @promised_speed(speed) }
 
   minimum = @min_speed else return speed
   max(speed, min(minimum, @top_speed))

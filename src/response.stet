@@ -129,7 +129,8 @@ pub fn Response.at(self, position: Position) -> Velocity {
   // the minimum where those are slower.
   claim if not @profile.zone.holds(position) and not is_kept(@profile, position) {
     any speed: Speed {
-      goes_at(result, @profile.aim(position), @profile.raised(speed)) and @is_eased(speed, position)
+      goes_at(result, @profile.aim(position), @profile.promised_speed(speed))
+        and @is_eased(speed, position)
     }
   }
 
@@ -152,7 +153,8 @@ pub fn Response.at(self, position: Position) -> Velocity {
   direction = compass.direction_of(aim) else panic("the zone holds the origin")
   match @profile.curve(direction) {
     :locked => @old_field.at(position)
-    :fitted(speeds) => velocity_toward(aim, @profile.raise(@blended_speed(speeds, position)))
+    :fitted(speeds) =>
+      velocity_toward(aim, @profile.apply_minimum(@blended_speed(speeds, position)))
   }
 }
 
@@ -235,7 +237,7 @@ pub proof fn minimum_only_raises_slow_pushes(
       and compass.direction_of(aim) is some(own)
       and plain.profile.listed_curve(own) is :fitted(speeds) {
     eased = plain.blended_speed(speeds, position)
-    faster = raised.profile.raise(eased)
+    faster = raised.profile.apply_minimum(eased)
     prove before == velocity_toward(aim, eased)
     prove after == velocity_toward(aim, faster)
     prove before.speed() <= eased

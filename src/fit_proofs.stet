@@ -32,7 +32,9 @@ pub proof fn reach_gives_top_speed(
         and measured.direction.has_on_middle(aim)
         and fit.profile.zone.push(position) >= measured.reach {
       every speed: Speed {
-        if fitted.is_eased(speed, position) { fit.profile.raised(speed) == choices.top_speed }
+        if fitted.is_eased(speed, position) {
+          fit.profile.promised_speed(speed) == choices.top_speed
+        }
       }
     }
   }
