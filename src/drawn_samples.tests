@@ -1,7 +1,9 @@
-// For tests that need a fit from whatever reaching samples are drawn.
+// Samples for tests, whether they're written out or drawn.
 import ./compass
 import ./grid { Position }
 import ./resting_zone { Zone }
+
+pub fn positions(pairs: [(Int, Int)]) -> List<Position> { pairs.map(((x, y)) => Position { x, y }) }
 
 // Leaves out the samples inside the zone, and a direction's that are short of its edge if they'd
 // get the fit refused. Directions start at the center.

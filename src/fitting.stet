@@ -1,8 +1,11 @@
 // Fits a profile to the user's samples and choices.
 import ./compass { Direction }
 import ./grid { Position }
-import ./profile { Curve, MinSpeed, Profile, Speed, Table, TopSpeed }
-import ./resting_zone { Zone }
+import ./median { is_median, median }
+import ./profile { Curve, MinSpeed, Profile, TopSpeed }
+import ./rest_point { is_rest_point, rest_point_of }
+import ./resting_zone { Reach, Zone }
+import ./speed_table { rises_to, table_for }
 
 pub data Choices {
   top_speed: TopSpeed,
@@ -14,9 +17,6 @@ pub data Choices {
 
 // Each reaching sample is a place where the user held a comfortable full push.
 pub data Samples { resting: List<Position>, reaching: List<Position> }
-
-// In steps beyond the resting zone.
-pub type Reach = resting_zone.Push where it > 0
 
 pub type Problem =
   | no_resting_samples
@@ -42,16 +42,6 @@ spec fn pushes_toward(
   reaching
     .filter(sample => direction.holds(sample.offset_from(origin)))
     .map(sample => Int(zone.push(sample)))
-}
-
-// Fewer than half of the values are below it, and at least half are no higher.
-spec fn is_median(middle: Int, values: [Int]) -> Bool {
-  2 * values.count(each => each < middle) < values.size <= 2 * values.count(each => each <= middle)
-}
-
-spec fn is_rest_point(point: Position, resting: [Position]) -> Bool {
-  is_median(point.x, resting.map(sample => Int(sample.x)))
-    and is_median(point.y, resting.map(sample => Int(sample.y)))
 }
 
 // Whether a reach is the median of the pushes, or all the room there is if the median is farther.
@@ -159,21 +149,6 @@ spec fn cannot_fit(samples: Samples, zone: Zone, from_rest: Bool) -> Bool {
     or any direction: Direction { are_half_short(direction, samples.reaching, zone, origin) }
 }
 
-// Whether a table rises from nothing in the zone to the top speed at the reach. On the way, it's
-// between a straight line and a square law, except that no push is too slow to move the pointer.
-spec fn rises_to(speeds: Table, reach: Reach, top_speed: TopSpeed) -> Bool {
-  speeds[0] == 0 and every push in 1..speeds.size {
-    speeds[push - 1] <= speeds[push] and is_on_the_way(speeds[push], push, reach, top_speed)
-  }
-}
-
-spec fn is_on_the_way(speed: Int, push: Int, reach: Int, top_speed: Int) -> Bool {
-  if push >= reach { return speed == top_speed }
-  speed >= 2
-    and (speed == 2 or speed * reach <= top_speed * push)
-    and (speed + 1) * reach * reach > top_speed * push * push
-}
-
 pub fn fit(samples: Samples, choices: Choices) -> Fit {
   // The user's choices reach the profile unchanged.
   claim if succeeds {
@@ -266,16 +241,6 @@ pub fn fit(samples: Samples, choices: Choices) -> Fit {
   }
 }
 
-fn rest_point_of(resting: [Position]) -> Position {
-  require not resting.is_empty()
-  claim is_rest_point(result, resting)
-
-  Position {
-    x: median(resting.map(sample => Int(sample.x))),
-    y: median(resting.map(sample => Int(sample.y))),
-  }
-}
-
 fn measure_reaches(reaching: [Position], zone: Zone, origin: Position) -> List<DirectionReach> {
   claim fails == are_unusable(reaching, zone, origin)
   claim if succeeds { are_measured(result, reaching, zone, origin) }
@@ -361,17 +326,6 @@ fn room_toward(direction: Direction, zone: Zone, origin: Position) -> Reach {
   zone.push(direction.along_middle(origin, direction.steps_to_rim(origin)))
 }
 
-// The median ignores a spasm or a missed try. Of two middles it takes the smaller, which for a
-// push is the easier to reach.
-fn median(values: [Int]) -> Int {
-  require not values.is_empty()
-  claim is_median(result, values) and values.has(result)
-
-  sorted = values.sorted()
-  middle = (sorted.size - 1) / 2
-  sorted[middle]
-}
-
 // Someone who can't hold a diagonal still passes through it, so it needs a table too.
 fn estimate_reach(
   direction: Direction,
@@ -409,23 +363,4 @@ fn nearest_reach(from: Direction, way: Int, known: [Reach?]) -> Reach {
 
 fn curve_for(direction: Direction, reach: Reach, choices: Choices) -> Curve {
   if choices.locked.has(direction) { :locked } else { :fitted(table_for(reach, choices.top_speed)) }
-}
-
-fn table_for(reach: Reach, top_speed: TopSpeed) -> Table {
-  claim rises_to(result, reach, top_speed)
-
-  List.filled_by(resting_zone.max_push + 1, push => speed_at(push, reach, top_speed))
-}
-
-// A quarter linear and the rest quadratic, which is close to the old curve's shape. So it starts
-// gently, for small targets, but gets to the top speed at the user's reach and not at the rim.
-fn speed_at(push: resting_zone.Push, reach: Reach, top_speed: TopSpeed) -> Speed {
-  claim result <= top_speed
-  claim (result == 0) == (push == 0)
-  claim if push >= reach { result == top_speed }
-  claim if push > 0 { is_on_the_way(result, push, reach, top_speed) }
-
-  if push == 0 { return 0 }
-  if push >= reach { return top_speed }
-  max(top_speed * push * (reach + 3 * push) / (4 * reach * reach), profile.slowest)
 }

@@ -1,8 +1,6 @@
-import ./drawn_samples
+import ./drawn_samples { positions }
 import ./old_module
 import ./response { Response }
-
-fn positions(pairs: [(Int, Int)]) -> List<Position> { pairs.map(((x, y)) => Position { x, y }) }
 
 const two_steps = Zone { left: 2, right: 2, up: 2, down: 2 }
 
@@ -13,12 +11,6 @@ fn fit_reaching(pairs: [(Int, Int)]) -> Fit {
 }
 
 fn Fit.reach(self, direction: Direction) -> Int { @reaches[Int(direction)].reach }
-
-test "a table rises gently to the top speed at the reach" {
-  expect table_for(5, 400)[..7] == [0, 32, 88, 168, 272, 400, 400]
-  expect table_for(1, 400)[..3] == [0, 400, 400]
-  expect table_for(44, 2)[..3] == [0, 2, 2]
-}
 
 test "a spasm and a missed try don't change the reach" {
   expect fit_reaching([(-31, 0), (-10, 0), (-1, 0), (-11, 1), (-10, -1)]).reach(:left) == 8
@@ -134,11 +126,6 @@ test "beside a lock, a push stays still only where the old curve did" {
     if zone.contains(position) { continue }
     if response.at(position) == grid.still { expect old_field.at(position) == grid.still }
   }
-}
-
-test "the rest point is the median of each axis, or the smaller of two middles" {
-  expect rest_point_of(positions([(5, 0), (31, 1), (6, -31)])) == Position { x: 6, y: 0 }
-  expect rest_point_of(positions([(-2, 2), (-3, 3)])) == Position { x: -3, y: 2 }
 }
 
 fn fit_from(rest: (Int, Int), reaching: [(Int, Int)], zone: Zone? = none) -> Fit {

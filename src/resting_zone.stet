@@ -27,6 +27,9 @@ pub const max_push = 44
 // How many steps the stick is from the nearest point of the zone, rounded up.
 pub type Push = Int where 0 <= it <= max_push
 
+// A comfortable full push, which has to leave the zone.
+pub type Reach = Push where it > 0
+
 spec fn distance_squared(a: Position, b: Position) -> Int {
   (a.x - b.x) * (a.x - b.x) + (a.y - b.y) * (a.y - b.y)
 }
