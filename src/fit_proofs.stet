@@ -92,7 +92,7 @@ pub proof fn straight_pushes_leave_the_zone(
 
   // The zone holds the origin, so a straight push stays inside only if it's short of the edge.
   spec zone = fit.profile.zone
-  prove not fitting.are_half_short(direction, samples.reaching, zone, origin)
+  prove not fitting.are_half_short(direction, samples.reaching, fit.home())
   prove every sample in own {
     if zone.holds(straightened(sample, direction, origin)) {
       fitting.is_short(sample, direction, zone)

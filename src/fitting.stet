@@ -1,6 +1,7 @@
 // Fits a profile to the user's samples and choices.
 import ./compass { Direction }
 import ./grid { Position }
+import ./home { Home }
 import ./median { is_median, median }
 import ./profile { Curve, MinSpeed, Profile, TopSpeed }
 import ./rest_point { is_rest_point, rest_point_of }
@@ -29,20 +30,10 @@ pub type Problem =
 // A profile, and what the user should know about how it was made.
 pub data Fit { profile: Profile, reaches: List<DirectionReach>, restless_samples: Int }
 
+pub spec fn Fit.home(self) -> Home { Home { zone: @profile.zone, origin: @profile.origin() } }
+
 // With no samples, the reach is an estimate from the directions on each side.
 pub data DirectionReach { direction: Direction, reach: Reach, sample_count: Int }
-
-// How far beyond the zone each of a direction's samples is.
-spec fn pushes_toward(
-  direction: Direction,
-  reaching: [Position],
-  zone: Zone,
-  origin: Position,
-) -> [Int] {
-  reaching
-    .filter(sample => direction.holds(sample.offset_from(origin)))
-    .map(sample => Int(zone.push(sample)))
-}
 
 // Whether a reach is the median of the pushes, or all the room there is if the median is farther.
 spec fn is_median_within(reach: Int, pushes: [Int], room: Int) -> Bool {
@@ -50,27 +41,17 @@ spec fn is_median_within(reach: Int, pushes: [Int], room: Int) -> Bool {
   reach == room and 2 * pushes.count(push => push < room) < pushes.size
 }
 
-spec fn is_measured(measured: DirectionReach, pushes: [Int], zone: Zone, origin: Position) -> Bool {
-  room = room_toward(measured.direction, zone, origin)
+spec fn is_measured(measured: DirectionReach, pushes: [Int], home: Home) -> Bool {
+  room = home.room_toward(measured.direction)
   measured.sample_count == pushes.size
     and (pushes.size == 0 or is_median_within(measured.reach, pushes, room))
 }
 
 // Whether each direction is in its place, with the count and the median of its own samples.
-spec fn are_measured(
-  reaches: [DirectionReach],
-  reaching: [Position],
-  zone: Zone,
-  origin: Position,
-) -> Bool {
+spec fn are_measured(reaches: [DirectionReach], reaching: [Position], home: Home) -> Bool {
   reaches.size == 8 and every at, measured in reaches {
     measured.direction == Direction.all[at]
-      and is_measured(
-        measured,
-        pushes_toward(measured.direction, reaching, zone, origin),
-        zone,
-        origin,
-      )
+      and is_measured(measured, home.pushes_toward(measured.direction, reaching), home)
   }
 }
 
@@ -95,25 +76,18 @@ spec fn known_reaches(reaches: [DirectionReach]) -> [Reach?] {
 
 // Whether each direction with no samples has the mean of the nearest measured one on each side,
 // or as much of that as there's room for.
-spec fn are_estimated(reaches: [DirectionReach], zone: Zone, origin: Position) -> Bool {
+spec fn are_estimated(reaches: [DirectionReach], home: Home) -> Bool {
   every at, each in reaches {
     if each.sample_count == 0 {
-      is_mean_of_nearest(
-        each.reach,
-        known_reaches(reaches),
-        at,
-        room_toward(each.direction, zone, origin),
-      )
+      is_mean_of_nearest(each.reach, known_reaches(reaches), at, home.room_toward(each.direction))
     }
   }
 }
 
 // Whether no sample is off the origin, or half or more of some direction's are inside the zone.
-spec fn are_unusable(reaching: [Position], zone: Zone, origin: Position) -> Bool {
-  (every direction: Direction { pushes_toward(direction, reaching, zone, origin).size == 0 })
-    or any direction: Direction {
-      is_median(0, pushes_toward(direction, reaching, zone, origin))
-    }
+spec fn are_unusable(reaching: [Position], home: Home) -> Bool {
+  (every direction: Direction { home.pushes_toward(direction, reaching).size == 0 })
+    or any direction: Direction { is_median(0, home.pushes_toward(direction, reaching)) }
 }
 
 // Whether a sample fails to get past the zone's edge on one side. A diagonal has no such edge.
@@ -128,14 +102,9 @@ pub spec fn is_short(sample: Position, direction: Direction, zone: Zone) -> Bool
 }
 
 // Whether a direction has samples, and half or more of them are short of its edge.
-pub spec fn are_half_short(
-  direction: Direction,
-  reaching: [Position],
-  zone: Zone,
-  origin: Position,
-) -> Bool {
-  own = reaching.filter(sample => direction.holds(sample.offset_from(origin)))
-  0 < own.size <= 2 * own.count(sample => is_short(sample, direction, zone))
+pub spec fn are_half_short(direction: Direction, reaching: [Position], home: Home) -> Bool {
+  own = home.samples_toward(direction, reaching)
+  0 < own.size <= 2 * own.count(sample => is_short(sample, direction, home.zone))
 }
 
 // Whether the zone leaves out the origin, or the reaching samples are unusable from there, or too
@@ -144,9 +113,10 @@ spec fn cannot_fit(samples: Samples, zone: Zone, from_rest: Bool) -> Bool {
   require samples.resting.size > 0
 
   origin = if from_rest { rest_point_of(samples.resting) } else { Position { x: 0, y: 0 } }
+  home = Home { zone, origin }
   not zone.holds(origin)
-    or are_unusable(samples.reaching, zone, origin)
-    or any direction: Direction { are_half_short(direction, samples.reaching, zone, origin) }
+    or are_unusable(samples.reaching, home)
+    or any direction: Direction { are_half_short(direction, samples.reaching, home) }
 }
 
 pub fn fit(samples: Samples, choices: Choices) -> Fit {
@@ -173,12 +143,10 @@ pub fn fit(samples: Samples, choices: Choices) -> Fit {
 
   // A direction's reach comes from its own samples, or if it has none, from its neighbors'.
   claim if succeeds {
-    are_measured(result.reaches, samples.reaching, result.profile.zone, result.profile.origin())
+    are_measured(result.reaches, samples.reaching, result.home())
   }
 
-  claim if succeeds {
-    are_estimated(result.reaches, result.profile.zone, result.profile.origin())
-  }
+  claim if succeeds { are_estimated(result.reaches, result.home()) }
 
   // Each unlocked direction's table gets to the top speed at that direction's reach.
   claim if succeeds {
@@ -198,7 +166,7 @@ pub fn fit(samples: Samples, choices: Choices) -> Fit {
   // Most pushes up, down, left and right get past the zone's edge on that side.
   claim if succeeds {
     every direction: Direction {
-      not are_half_short(direction, samples.reaching, result.profile.zone, result.profile.origin())
+      not are_half_short(direction, samples.reaching, result.home())
     }
   }
 
@@ -223,8 +191,9 @@ pub fn fit(samples: Samples, choices: Choices) -> Fit {
   origin = rest_point else grid.center
   if not zone.contains(origin) { fail Problem.rests_outside_zone(origin) }
 
-  reaches = measure_reaches(samples.reaching, zone, origin)
-  check_edges(samples.reaching, zone, origin)
+  home = Home { zone, origin }
+  reaches = measure_reaches(samples.reaching, home)
+  check_edges(samples.reaching, home)
   curves =
     Direction.all.map(direction => curve_for(direction, reaches[Int(direction)].reach, choices))
 
@@ -241,41 +210,37 @@ pub fn fit(samples: Samples, choices: Choices) -> Fit {
   }
 }
 
-fn measure_reaches(reaching: [Position], zone: Zone, origin: Position) -> List<DirectionReach> {
-  claim fails == are_unusable(reaching, zone, origin)
-  claim if succeeds { are_measured(result, reaching, zone, origin) }
-  claim if succeeds { are_estimated(result, zone, origin) }
+fn measure_reaches(reaching: [Position], home: Home) -> List<DirectionReach> {
+  claim fails == are_unusable(reaching, home)
+  claim if succeeds { are_measured(result, reaching, home) }
+  claim if succeeds { are_estimated(result, home) }
 
-  measured = Direction.all.map(direction => measure_reach(direction, reaching, zone, origin))
-  if measured.all(found => found is none) { fail Problem.no_reaching_samples(origin) }
+  measured = Direction.all.map(direction => measure_reach(direction, reaching, home))
+  if measured.all(found => found is none) { fail Problem.no_reaching_samples(home.origin) }
 
   known = measured.map(found => found?.reach)
   reaches = Direction.all.map(
-    direction => measured[Int(direction)] else estimate_reach(direction, known, zone, origin)
+    direction => measured[Int(direction)] else estimate_reach(direction, known, home)
   )
   prove known_reaches(reaches) == known
   reaches
 }
 
 // Returns none if the direction has no samples.
-fn measure_reach(
-  direction: Direction,
-  reaching: [Position],
-  zone: Zone,
-  origin: Position,
-) -> DirectionReach? {
-  spec wanted = pushes_toward(direction, reaching, zone, origin)
+fn measure_reach(direction: Direction, reaching: [Position], home: Home) -> DirectionReach? {
+  spec wanted = home.pushes_toward(direction, reaching)
   claim fails == is_median(0, wanted)
   claim if succeeds { (result is none) == (wanted.size == 0) }
   claim if succeeds and result is some(measured) {
-    measured.direction == direction and is_measured(measured, wanted, zone, origin)
+    measured.direction == direction and is_measured(measured, wanted, home)
   }
 
-  pushes = samples_toward(direction, reaching, origin).map(sample => Int(zone.push(sample)))
+  pushes =
+    samples_toward(direction, reaching, home.origin).map(sample => Int(home.zone.push(sample)))
   prove pushes == wanted
   if pushes.is_empty() { return none }
   usual = Reach.of(median(pushes)) else fail Problem.trapped(direction)
-  reach = min(usual, room_toward(direction, zone, origin))
+  reach = min(usual, home.room_toward(direction))
   DirectionReach { direction, reach, sample_count: pushes.size }
 }
 
@@ -287,63 +252,39 @@ fn samples_toward(direction: Direction, reaching: [Position], origin: Position) 
 
 // A push that veers can leave the zone by another side, and so have a reach, though the same push
 // made straight would move nothing.
-fn check_edges(reaching: [Position], zone: Zone, origin: Position) {
-  claim fails == any direction: Direction { are_half_short(direction, reaching, zone, origin) }
+fn check_edges(reaching: [Position], home: Home) {
+  claim fails == any direction: Direction { are_half_short(direction, reaching, home) }
   claim if fails Problem(problem) {
-    problem is :short_of_edge(direction) and are_half_short(direction, reaching, zone, origin)
+    problem is :short_of_edge(direction) and are_half_short(direction, reaching, home)
   }
 
-  for direction in Direction.all { check_edge(direction, reaching, zone, origin) }
+  for direction in Direction.all { check_edge(direction, reaching, home) }
 }
 
-fn check_edge(direction: Direction, reaching: [Position], zone: Zone, origin: Position) {
-  claim fails == are_half_short(direction, reaching, zone, origin)
+fn check_edge(direction: Direction, reaching: [Position], home: Home) {
+  claim fails == are_half_short(direction, reaching, home)
 
   edge = match direction {
-    :up => zone.up
-    :down => zone.down
-    :left => zone.left
-    :right => zone.right
+    :up => home.zone.up
+    :down => home.zone.down
+    :left => home.zone.left
+    :right => home.zone.right
     else => return
   }
 
-  own = samples_toward(direction, reaching, origin)
+  own = samples_toward(direction, reaching, home.origin)
   short = own.count(sample => direction.x * sample.x + direction.y * sample.y <= edge)
   if not own.is_empty() and 2 * short >= own.size { fail Problem.short_of_edge(direction) }
 }
 
-// The push from the zone to the rim, along the middle of a direction. A sample that's off the
-// middle, or a neighbor's, can be farther, and a table fitted to that would never get to its top.
-fn room_toward(direction: Direction, zone: Zone, origin: Position) -> Reach {
-  claim every position: Position {
-    if zone.holds(origin)
-        and direction.has_on_middle(position.offset_from(origin))
-        and max(position.x.abs(), position.y.abs()) == 31 {
-      result == zone.push(position)
-    }
-  }
-
-  zone.push(direction.along_middle(origin, direction.steps_to_rim(origin)))
-}
-
 // Someone who can't hold a diagonal still passes through it, so it needs a table too.
-fn estimate_reach(
-  direction: Direction,
-  known: [Reach?],
-  zone: Zone,
-  origin: Position,
-) -> DirectionReach {
+fn estimate_reach(direction: Direction, known: [Reach?], home: Home) -> DirectionReach {
   require known.size == 8, known[Int(direction)] is none, known.any(reach => reach is not none)
   claim result.direction == direction and result.sample_count == 0
-  claim is_mean_of_nearest(
-    result.reach,
-    known,
-    Int(direction),
-    room_toward(direction, zone, origin),
-  )
+  claim is_mean_of_nearest(result.reach, known, Int(direction), home.room_toward(direction))
 
   sum = nearest_reach(direction, -1, known) + nearest_reach(direction, 1, known)
-  reach = min(sum / 2, room_toward(direction, zone, origin))
+  reach = min(sum / 2, home.room_toward(direction))
   DirectionReach { direction, reach, sample_count: 0 }
 }
 
