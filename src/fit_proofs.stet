@@ -5,6 +5,7 @@ import ./fitting { Choices, Fit, Samples }
 import ./grid { Position }
 import ./profile { Profile, Speed }
 import ./response { Response }
+import ./shortfall
 
 // Pushing along the middle of an unlocked direction as far as its reach gives the top speed.
 pub proof fn reach_gives_top_speed(
@@ -85,17 +86,19 @@ pub proof fn straight_pushes_leave_the_zone(
   require direction is :up | :down | :left | :right
 
   spec origin = fit.profile.origin()
-  spec own = samples.reaching.filter(sample => direction.holds(sample.offset_from(origin)))
+  spec own = fit.home().samples_toward(direction, samples.reaching)
   claim own.size == 0
     or 2 * own.count(sample => fit.profile.zone.holds(straightened(sample, direction, origin)))
       < own.size
 
   // The zone holds the origin, so a straight push stays inside only if it's short of the edge.
   spec zone = fit.profile.zone
-  prove not fitting.are_half_short(direction, samples.reaching, fit.home())
+  prove not shortfall.are_half_short(direction, samples.reaching, fit.home())
+  prove own.size == 0
+    or 2 * own.count(sample => shortfall.is_short(sample, direction, zone)) < own.size
   prove every sample in own {
     if zone.holds(straightened(sample, direction, origin)) {
-      fitting.is_short(sample, direction, zone)
+      shortfall.is_short(sample, direction, zone)
     }
   }
 }

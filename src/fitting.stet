@@ -1,11 +1,13 @@
 // Fits a profile to the user's samples and choices.
 import ./compass { Direction }
 import ./grid { Position }
+import ./grouped_samples { GroupedSamples }
 import ./home { Home }
 import ./median { is_median, median }
 import ./profile { Curve, MinSpeed, Profile, TopSpeed }
 import ./rest_point { is_rest_point, rest_point_of }
 import ./resting_zone { Reach, Zone }
+import ./shortfall { Shortfall, are_half_short, are_half_trapped, first_shortfall }
 import ./speed_table { rises_to, table_for }
 
 pub data Choices {
@@ -24,8 +26,7 @@ pub type Problem =
   | no_reaching_samples(origin: Position)
   | rests_at_rim
   | rests_outside_zone(Position)
-  | trapped(Direction)
-  | short_of_edge(Direction)
+  | too_few_get_out(Shortfall)
 
 // A profile, and what the user should know about how it was made.
 pub data Fit { profile: Profile, reaches: List<DirectionReach>, restless_samples: Int }
@@ -87,24 +88,7 @@ spec fn are_estimated(reaches: [DirectionReach], home: Home) -> Bool {
 // Whether no sample is off the origin, or half or more of some direction's are inside the zone.
 spec fn are_unusable(reaching: [Position], home: Home) -> Bool {
   (every direction: Direction { home.pushes_toward(direction, reaching).size == 0 })
-    or any direction: Direction { is_median(0, home.pushes_toward(direction, reaching)) }
-}
-
-// Whether a sample fails to get past the zone's edge on one side. A diagonal has no such edge.
-pub spec fn is_short(sample: Position, direction: Direction, zone: Zone) -> Bool {
-  match direction {
-    :up => sample.y >= -zone.up
-    :down => sample.y <= zone.down
-    :left => sample.x >= -zone.left
-    :right => sample.x <= zone.right
-    else => false
-  }
-}
-
-// Whether a direction has samples, and half or more of them are short of its edge.
-pub spec fn are_half_short(direction: Direction, reaching: [Position], home: Home) -> Bool {
-  own = home.samples_toward(direction, reaching)
-  0 < own.size <= 2 * own.count(sample => is_short(sample, direction, home.zone))
+    or any direction: Direction { are_half_trapped(direction, reaching, home) }
 }
 
 // Whether the zone leaves out the origin, or the reaching samples are unusable from there, or too
@@ -191,9 +175,11 @@ pub fn fit(samples: Samples, choices: Choices) -> Fit {
   origin = rest_point else grid.center
   if not zone.contains(origin) { fail Problem.rests_outside_zone(origin) }
 
-  home = Home { zone, origin }
-  reaches = measure_reaches(samples.reaching, home)
-  check_edges(samples.reaching, home)
+  grouped = GroupedSamples(samples.reaching, Home { zone, origin })
+  if grouped.are_all_at_origin() { fail Problem.no_reaching_samples(origin) }
+  if first_shortfall(grouped) is some(found) { fail Problem.too_few_get_out(found) }
+
+  reaches = measure_reaches(grouped)
   curves =
     Direction.all.map(direction => curve_for(direction, reaches[Int(direction)].reach, choices))
 
@@ -210,71 +196,34 @@ pub fn fit(samples: Samples, choices: Choices) -> Fit {
   }
 }
 
-fn measure_reaches(reaching: [Position], home: Home) -> List<DirectionReach> {
-  claim fails == are_unusable(reaching, home)
-  claim if succeeds { are_measured(result, reaching, home) }
-  claim if succeeds { are_estimated(result, home) }
+fn measure_reaches(grouped: GroupedSamples) -> List<DirectionReach> {
+  proved require not are_unusable(grouped.all, grouped.home)
+  claim are_measured(result, grouped.all, grouped.home)
+  claim are_estimated(result, grouped.home)
 
-  measured = Direction.all.map(direction => measure_reach(direction, reaching, home))
-  if measured.all(found => found is none) { fail Problem.no_reaching_samples(home.origin) }
-
+  measured = Direction.all.map(direction => measure_reach(direction, grouped))
   known = measured.map(found => found?.reach)
   reaches = Direction.all.map(
-    direction => measured[Int(direction)] else estimate_reach(direction, known, home)
+    direction => measured[Int(direction)] else estimate_reach(direction, known, grouped.home)
   )
   prove known_reaches(reaches) == known
   reaches
 }
 
 // Returns none if the direction has no samples.
-fn measure_reach(direction: Direction, reaching: [Position], home: Home) -> DirectionReach? {
-  spec wanted = home.pushes_toward(direction, reaching)
-  claim fails == is_median(0, wanted)
-  claim if succeeds { (result is none) == (wanted.size == 0) }
-  claim if succeeds and result is some(measured) {
-    measured.direction == direction and is_measured(measured, wanted, home)
+fn measure_reach(direction: Direction, grouped: GroupedSamples) -> DirectionReach? {
+  proved require not are_half_trapped(direction, grouped.all, grouped.home)
+  spec wanted = grouped.home.pushes_toward(direction, grouped.all)
+  claim (result is none) == (wanted.size == 0)
+  claim if result is some(measured) {
+    measured.direction == direction and is_measured(measured, wanted, grouped.home)
   }
 
-  pushes =
-    samples_toward(direction, reaching, home.origin).map(sample => Int(home.zone.push(sample)))
+  pushes = grouped.toward(direction).map(sample => Int(grouped.home.zone.push(sample)))
   prove pushes == wanted
   if pushes.is_empty() { return none }
-  usual = Reach.of(median(pushes)) else fail Problem.trapped(direction)
-  reach = min(usual, home.room_toward(direction))
+  reach = min(median(pushes), grouped.home.room_toward(direction))
   DirectionReach { direction, reach, sample_count: pushes.size }
-}
-
-fn samples_toward(direction: Direction, reaching: [Position], origin: Position) -> List<Position> {
-  claim result == reaching.filter(sample => direction.holds(sample.offset_from(origin)))
-
-  reaching.filter(sample => compass.direction_of(sample.offset_from(origin)) == direction)
-}
-
-// A push that veers can leave the zone by another side, and so have a reach, though the same push
-// made straight would move nothing.
-fn check_edges(reaching: [Position], home: Home) {
-  claim fails == any direction: Direction { are_half_short(direction, reaching, home) }
-  claim if fails Problem(problem) {
-    problem is :short_of_edge(direction) and are_half_short(direction, reaching, home)
-  }
-
-  for direction in Direction.all { check_edge(direction, reaching, home) }
-}
-
-fn check_edge(direction: Direction, reaching: [Position], home: Home) {
-  claim fails == are_half_short(direction, reaching, home)
-
-  edge = match direction {
-    :up => home.zone.up
-    :down => home.zone.down
-    :left => home.zone.left
-    :right => home.zone.right
-    else => return
-  }
-
-  own = samples_toward(direction, reaching, home.origin)
-  short = own.count(sample => direction.x * sample.x + direction.y * sample.y <= edge)
-  if not own.is_empty() and 2 * short >= own.size { fail Problem.short_of_edge(direction) }
 }
 
 // Someone who can't hold a diagonal still passes through it, so it needs a table too.

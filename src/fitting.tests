@@ -46,7 +46,10 @@ test "a hand that rests far to the right still gets the top speed that way" {
 test "samples that can't give a usable fit are refused" {
   expect fit_reaching([]) fails Problem.no_reaching_samples(grid.center)
   expect fit_reaching([(0, 0)]) fails Problem.no_reaching_samples(grid.center)
-  expect fit_reaching([(20, 0), (0, 2)]) fails Problem.trapped(:down)
+  expect fit_reaching([(20, 0), (0, 2)]) fails Problem.too_few_get_out(Shortfall {
+    direction: :down,
+    miss: :trapped,
+  })
 
   reaching = positions([(20, 0)])
   choices = Choices { top_speed: 400 }
@@ -137,7 +140,10 @@ test "a reaching sample counts for its direction from the rest point, and there 
   fitted = fit_from((6, 0), [(6, -10), (6, 0)])
   expect fitted.reaches.map(each => each.sample_count) == [1, 0, 0, 0, 0, 0, 0, 0]
   expect fit_from((6, 0), [(6, 0)]) fails Problem.no_reaching_samples(Position { x: 6, y: 0 })
-  expect fit_from((6, 0), [(6, -10), (0, 0)]) fails Problem.trapped(:left)
+  expect fit_from((6, 0), [(6, -10), (0, 0)]) fails Problem.too_few_get_out(Shortfall {
+    direction: :left,
+    miss: :trapped,
+  })
 }
 
 test "a reach stops where its middle from the rest point meets the rim" {
@@ -178,12 +184,21 @@ test "most of a direction's samples must get past its own side of the zone" {
     (:right, (0, 10), (8, 11)),
   )
 
+  short = Shortfall { direction, miss: :short_of_edge }
   past = (on_edge.0 + direction.x, on_edge.1 + direction.y)
-  expect fit_from(rest, [on_edge], zone) fails Problem.short_of_edge(direction)
-  expect fit_from(rest, [past, on_edge], zone) fails Problem.short_of_edge(direction)
+  expect fit_from(rest, [on_edge], zone) fails Problem.too_few_get_out(short)
+  expect fit_from(rest, [past, on_edge], zone) fails Problem.too_few_get_out(short)
   expect fit_from(rest, [past, on_edge, past], zone).reaches[Int(direction)].sample_count == 3
 
   // One inside the zone is short too, though neither kind is half by itself.
   inside = (rest.0 + direction.x, rest.1 + direction.y)
-  expect fit_from(rest, [past, inside, on_edge, past], zone) fails Problem.short_of_edge(direction)
+  expect fit_from(rest, [past, inside, on_edge, past], zone) fails Problem.too_few_get_out(short)
+}
+
+test "a trapped direction is reported before an earlier one that's short of its edge" {
+  zone = Zone { left: 7, right: 8, up: 9, down: 10 }
+  short = Shortfall { direction: :up, miss: :short_of_edge }
+  trapped = Shortfall { direction: :left, miss: :trapped }
+  expect fit_from((8, 0), [(9, -9)], zone) fails Problem.too_few_get_out(short)
+  expect fit_from((8, 0), [(9, -9), (0, 0)], zone) fails Problem.too_few_get_out(trapped)
 }

@@ -13,6 +13,7 @@ import ./old_module
 import ./profile { MinSpeed, Profile, TopSpeed }
 import ./response { LockTooFast, Response }
 import ./resting_zone { Extent, Zone }
+import ./shortfall { Miss }
 import ./steering
 import ./summary { Summary }
 
@@ -151,11 +152,16 @@ fn explain_problem(problem: Problem) -> Text {
       "the resting samples go out to the rim; record them again, or give --resting-zone"
     :rests_outside_zone(point) => "the rest point ({summary.steps_to(point)}) is outside the "
       + "resting zone; give a --resting-zone that holds it, or none"
-    :trapped(direction) => "half or more of the {direction.label} reaching samples are inside the "
-      + "resting zone; record them again, or give a smaller --resting-zone"
-    :short_of_edge(direction) => "half or more of the {direction.label} reaching samples don't get "
-      + "past the resting zone's edge on that side; record them again, give a smaller "
-      + "--resting-zone, or remount the stick"
+    :too_few_get_out(found) =>
+      "half or more of the {found.direction.label} reaching samples {explain_miss(found.miss)}"
+  }
+}
+
+fn explain_miss(miss: Miss) -> Text {
+  match miss {
+    :trapped => "are inside the resting zone; record them again, or give a smaller --resting-zone"
+    :short_of_edge => "don't get past the resting zone's edge on that side; record them again, "
+      + "give a smaller --resting-zone, or remount the stick"
   }
 }
 
