@@ -19,6 +19,12 @@ pub spec fn are_half_trapped(direction: Direction, reaching: [Position], home: H
   is_median(0, home.pushes_toward(direction, reaching))
 }
 
+// Whether no sample is off the origin, or half or more of some direction's are inside the zone.
+pub spec fn are_unusable(reaching: [Position], home: Home) -> Bool {
+  (every direction: Direction { home.pushes_toward(direction, reaching).size == 0 })
+    or any direction: Direction { are_half_trapped(direction, reaching, home) }
+}
+
 // Whether a sample fails to get past the zone's edge on one side. A diagonal has no such edge.
 pub spec fn is_short(sample: Position, direction: Direction, zone: Zone) -> Bool {
   match direction {
