@@ -1,5 +1,6 @@
 // Compares the new response with the old one at every position of the grid.
 import ./compass { Direction }
+import ./fitting { Fit }
 import ./grid { Position, Velocity }
 import ./profile { Profile }
 import ./response { Response }
@@ -51,7 +52,30 @@ spec fn are_far_apart(one: Velocity, other: Velocity) -> Bool {
     and (cosine <= 0 or 2 * sine * cosine > cosine * cosine - sine * sine)
 }
 
-pub fn compare(response: Response) -> List<Cell> {
+// What the summary and the map both show. `reach_cells` has a cell for each of the fit's reaches.
+pub type Comparison {
+  pub readonly fit: Fit,
+  pub readonly response: Response,
+  pub readonly cells: List<Cell>,
+  pub readonly reach_cells: List<Cell>,
+}
+  // All of it belongs to one fit, and so do a map's squares, marks and code.
+  claim @response.profile == @fit.profile and @cells == compare(@response)
+  claim @reach_cells.size == @fit.reaches.size and every at, measured in @fit.reaches {
+    is_at_reach(@reach_cells[at].position, @fit.profile, measured.direction, measured.reach)
+  }
+
+pub fn Comparison.new(take fit: Fit, take response: Response) -> Comparison {
+  proved require response.profile == fit.profile
+  claim result.fit == old fit and result.response == old response
+
+  cells = compare(response)
+  reach_cells =
+    fit.reaches.map(measured => at_reach(cells, response, measured.direction, measured.reach))
+  Comparison { fit, response, cells, reach_cells }
+}
+
+fn compare(response: Response) -> List<Cell> {
   // No position is left out, and each shows what the pointer would really do.
   claim result.size == grid.position_count
   claim every position: Position {
@@ -86,7 +110,7 @@ pub spec fn is_at_reach(
 }
 
 // The cell where a push along the middle of a direction first gets to the user's reach.
-pub fn at_reach(cells: [Cell], response: Response, direction: Direction, reach: Int) -> Cell {
+fn at_reach(cells: [Cell], response: Response, direction: Direction, reach: Int) -> Cell {
   claim if cells == compare(response) {
     is_at_reach(result.position, response.profile, direction, reach)
       and result == cells[result.position.index()]

@@ -3,7 +3,7 @@ import cli
 import io
 import system
 import tasks
-import ./comparison
+import ./comparison { Comparison }
 import ./compass { Direction }
 import ./fitting { Choices, Problem }
 import ./folder
@@ -73,18 +73,18 @@ fn propose(path: Path, choices: Choices) {
   }
 
   claim before folder.save_proposal(to, proposal, page) {
-    to == path and any map_page.render(fit, _, _, _) returned drawn {
+    to == path and any map_page.render(shown, _) returned drawn {
       drawn.text() == page.text()
-        and proposal == fit.profile
-        and any fitting.fit(_, _) returned made { made == fit }
+        and proposal == shown.fit.profile
+        and any fitting.fit(_, _) returned made { made == shown.fit }
     }
   }
 
   fit = fitting.fit(folder.read_samples(path), choices)
   response = Response(fit.profile, old_module.old_field())
-  cells = comparison.compare(response)
-  overview = Summary(fit, response, cells)
-  folder.save_proposal(path, response.profile, map_page.render(fit, response, cells, overview))
+  compared = Comparison(fit, response)
+  overview = Summary(compared)
+  folder.save_proposal(path, compared.fit.profile, map_page.render(compared, overview))
   tell("{overview.text()}\nOpen map.html to see the changes, and the code to approve.")
 }
 

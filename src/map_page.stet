@@ -1,36 +1,33 @@
 // The page that the user looks at before approving. It's one file, with no script.
 import markup
 import ./approval
-import ./comparison { Cell, Change }
+import ./comparison { Cell, Change, Comparison }
 import ./compass { Direction }
-import ./fitting { Fit }
 import ./grid { Position, Velocity }
 import ./profile { Profile }
-import ./response { Response }
 import ./resting_zone { Zone }
 import ./summary { Summary }
 
 const style: Html = embed "style.html"
 
-pub fn render(fit: Fit, response: Response, cells: [Cell], overview: Summary) -> Html {
-  // The squares, the marks and the code all belong to one fit.
-  proved require response.profile == fit.profile and cells == comparison.compare(response)
-  claim before approval.code_of(coded) { coded == response }
+pub fn render(compared: Comparison, overview: Summary) -> Html {
+  claim before approval.code_of(coded) { coded == compared.response }
 
+  cells = compared.cells
   fastest = cells.map(cell => max(cell.before.speed(), cell.after.speed())).max()
     else panic("the grid has positions")
 
-  marks = marks_for(fit, response, cells)
+  marks = marks_for(compared)
   changes = picture("What changes", cells.map(cell => change_square(cell, fastest)), marks)
   before = cells.map(cell => speed_square(cell.position, cell.before, fastest))
   after = cells.map(cell => speed_square(cell.position, cell.after, fastest))
   aim: Html = if overview.turned_far_count is some(count) {
-    aim_section(count, cells, reach_cells(fit, response, cells), marks)
+    aim_section(count, cells, compared.reach_cells, marks)
   } else {
     ""
   }
 
-  rest_note = if fit.profile.rest_point is none {
+  rest_note = if compared.fit.profile.rest_point is none {
     ""
   } else {
     " The ring is your rest point, where the eight directions start."
@@ -57,7 +54,7 @@ pub fn render(fit: Fit, response: Response, cells: [Cell], overview: Summary) ->
     {numbers(overview)}
     <h2>Does it look right?</h2>
     <p>Nothing changes until you say so. If it does, run <code>joyfit approve</code> with your folder
-    and this code: <strong id="code">{approval.code_of(response)}</strong></p>
+    and this code: <strong id="code">{approval.code_of(compared.response)}</strong></p>
     </html>
     """
 }
@@ -261,44 +258,38 @@ fn box_around(zone: Zone) -> Rectangle {
   }
 }
 
-fn reach_corners(fit: Fit, response: Response, cells: [Cell]) -> List<Point> {
-  proved require response.profile == fit.profile and cells == comparison.compare(response)
-
+fn reach_corners(compared: Comparison) -> List<Point> {
   // Each direction's corner is in the middle of the square where a push first gets to its reach.
-  claim result.size == fit.reaches.size
-  claim every at, measured in fit.reaches {
+  claim result.size == compared.fit.reaches.size
+  claim every at, measured in compared.fit.reaches {
     any position: Position {
-      comparison.is_at_reach(position, fit.profile, measured.direction, measured.reach)
+      comparison.is_at_reach(position, compared.fit.profile, measured.direction, measured.reach)
         and square_of(position).is_centered_on(result[at].x, result[at].y)
     }
   }
 
-  reach_cells(fit, response, cells).map(cell => point_of(cell.position))
-}
-
-fn reach_cells(fit: Fit, response: Response, cells: [Cell]) -> List<Cell> {
-  fit.reaches.map(measured => {
-    comparison.at_reach(cells, response, measured.direction, measured.reach)
-  })
+  compared.reach_cells.map(cell => point_of(cell.position))
 }
 
 // What's drawn over each picture, and the view that has room for it.
 data Marks { view: Rectangle, shapes: Html }
 
 // The resting zone, the reach, the directions and any rest point.
-fn marks_for(fit: Fit, response: Response, cells: [Cell]) -> Marks {
-  proved require response.profile == fit.profile and cells == comparison.compare(response)
+fn marks_for(compared: Comparison) -> Marks {
+  origin = point_of(compared.fit.profile.origin())
+  frame = Frame {
+    origin,
+    gap: if compared.fit.profile.rest_point is none { 0 } else { longest_arrow },
+  }
 
-  origin = point_of(fit.profile.origin())
-  frame = Frame { origin, gap: if fit.profile.rest_point is none { 0 } else { longest_arrow } }
-  box = box_around(fit.profile.zone)
-  reach = reach_corners(fit, response, cells).map(corner => "{corner.x},{corner.y}")
-  labels = Direction.all.map(direction => label(direction, fit.profile, frame))
-  rest: Html = if fit.profile.rest_point is none { "" } else { rest_mark(origin) }
+  box = box_around(compared.fit.profile.zone)
+  reach = reach_corners(compared).map(corner => "{corner.x},{corner.y}")
+  labels = Direction.all.map(direction => label(direction, compared.fit.profile, frame))
+  rest: Html = if compared.fit.profile.rest_point is none { "" } else { rest_mark(origin) }
 
   shapes: Html = """
     <g fill="none" stroke="#000" pointer-events="none">
-    <path d="{borders(fit.profile)}" opacity="0.3"/>
+    <path d="{borders(compared.fit.profile)}" opacity="0.3"/>
     <rect x="{box.x}" y="{box.y}" stroke-width="3"
     width="{box.width}" height="{box.height}"/>
     <polygon points="{reach.join(" ")}" stroke-width="3" stroke-dasharray="9 6"/>

@@ -1,7 +1,8 @@
 import ./drawn_samples
-import ./fitting { Choices, Samples }
+import ./fitting { Choices, Fit, Samples }
 import ./page_reading { Area, Picture, Spot, read_page }
 import ./protractor
+import ./response { Response }
 
 test "the smallest change has a color of its own" {
   before = Velocity { x: 100, y: 0 }
@@ -16,6 +17,10 @@ expect speed_color.tint(100) == "#0a7d5f"
 
 const still_field = grid.Field { velocities: List.filled(grid.position_count, grid.still) }
 
+fn compare_with_still(fit: Fit) -> Comparison {
+  Comparison(fit, Response(fit.profile, still_field))
+}
+
 // The marks for someone who reaches this many steps along the middle of each direction, as they're
 // read back from the markup.
 fn marks_drawn(zone: Zone, locked: [Direction], steps: [Int]) -> Picture {
@@ -28,8 +33,7 @@ fn marks_drawn(zone: Zone, locked: [Direction], steps: [Int]) -> Picture {
 }
 
 fn marks_of(fit: Fit) -> Picture {
-  response = Response(fit.profile, still_field)
-  marks = marks_for(fit, response, comparison.compare(response))
+  marks = marks_for(compare_with_still(fit))
   read_page(picture("", [], marks).text()).pictures[0]
 }
 
@@ -62,16 +66,14 @@ test "the reach line goes through the squares that the user reached" (steps: [St
 test "a reach that's past the rim is drawn on the rim" {
   samples = Samples { resting: [Position { x: 0, y: 0 }], reaching: [Position { x: 31, y: 31 }] }
   fit = fitting.fit(samples, Choices { top_speed: 600 })
-  response = Response(fit.profile, still_field)
-  expect reach_corners(fit, response, comparison.compare(response))[0] == Point { x: 0, y: -310 }
+  expect reach_corners(compare_with_still(fit))[0] == Point { x: 0, y: -310 }
 }
 
 test "every reach that's listed is where the line is drawn" (reaching: List<Position>, zone: Zone) {
   outside = drawn_samples.usable(reaching, zone) + [Position { x: 31, y: 31 }]
   samples = Samples { resting: [Position { x: 0, y: 0 }], reaching: outside }
   fit = fitting.fit(samples, Choices { top_speed: 600, zone })
-  response = Response(fit.profile, still_field)
-  for at, corner in reach_corners(fit, response, comparison.compare(response)) {
+  for at, corner in reach_corners(compare_with_still(fit)) {
     push = zone.push(Position { x: corner.x / unit, y: corner.y / unit })
 
     // A diagonal step can add two to a push.

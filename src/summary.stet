@@ -1,10 +1,10 @@
 // Says in words and numbers what a fit changes.
 import unicode
-import ./comparison { Cell, Change }
+import ./comparison { Cell, Change, Comparison }
 import ./compass { Direction }
 import ./fitting { Fit }
 import ./profile { Profile }
-import ./response { Response }
+import ./reach { DirectionReach }
 import ./grid { Position }
 
 // `rows` has a row for each direction, under `headings`. Only a fit with a rest point counts the
@@ -27,18 +27,11 @@ pub const explanation = "Reach is in steps beyond the resting zone.\n"
 
 pub const turned_far_label = "Turned by more than 22.5 degrees"
 
-pub fn Summary.new(fit: Fit, response: Response, cells: [Cell]) -> Summary {
-  rows = fit.reaches.map(measured => {
-    cell = comparison.at_reach(cells, response, measured.direction, measured.reach)
-    row: List<Text> = [
-      name_of(measured.direction, fit.profile),
-      "{measured.reach}",
-      if measured.sample_count == 0 { "estimated" } else { "{measured.sample_count}" },
-      "{cell.before.speed()}",
-      "{cell.after.speed()}",
-    ]
-
-    row
+pub fn Summary.new(compared: Comparison) -> Summary {
+  fit = compared.fit
+  cells = compared.cells
+  rows = List.filled_by(fit.reaches.size, at => {
+    row_of(fit.reaches[at], compared.reach_cells[at], fit.profile)
   })
 
   counts = Change.all.map(change => (change, cells.count(cell => cell.change() == change)))
@@ -49,6 +42,16 @@ pub fn Summary.new(fit: Fit, response: Response, cells: [Cell]) -> Summary {
     counts: counts.filter(((_, count)) => count > 0),
     turned_far_count,
   }
+}
+
+fn row_of(measured: DirectionReach, at_reach: Cell, shown: Profile) -> List<Text> {
+  [
+    name_of(measured.direction, shown),
+    "{measured.reach}",
+    if measured.sample_count == 0 { "estimated" } else { "{measured.sample_count}" },
+    "{at_reach.before.speed()}",
+    "{at_reach.after.speed()}",
+  ]
 }
 
 // What the summary and the map call a direction.
