@@ -41,16 +41,20 @@ pub spec fn Direction.holds(self, offset: Offset) -> Bool {
   along > 0 and (along + across) * (along + across) < 2 * along * along
 }
 
+// The slope of the border between two directions, from the nearer axis. It's so near the tangent
+// of 22.5 degrees that no offset falls between them.
+pub const border_rise = 29
+pub const border_run = 70
+
 // Only the origin has no direction.
 pub fn direction_of(offset: Offset) -> Direction? {
   claim every direction: Direction { (result == direction) == direction.holds(offset) }
   claim (result is none) == (offset.x == 0 and offset.y == 0)
 
-  // 29/70 is so near the tangent of 22.5 degrees that no offset falls between them.
   width = offset.x.abs()
   height = offset.y.abs()
-  x = if 70 * width < 29 * height { 0 } else { offset.x.sign() }
-  y = if 70 * height < 29 * width { 0 } else { offset.y.sign() }
+  x = if border_run * width < border_rise * height { 0 } else { offset.x.sign() }
+  y = if border_run * height < border_rise * width { 0 } else { offset.y.sign() }
   direction_by_signs(x, y)
 }
 

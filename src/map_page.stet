@@ -4,8 +4,10 @@ import ./approval
 import ./comparison { Cell, Change, Comparison }
 import ./compass { Direction }
 import ./grid { Position, Velocity }
+import ./map_layout {
+  Frame, Point, Rectangle, box_around, edge, font_size, point_of, reach_corners, square_of,
+}
 import ./profile { Profile }
-import ./resting_zone { Zone }
 import ./summary { Summary }
 
 const style: Html = embed "style.html"
@@ -95,8 +97,6 @@ table Arrow | shape: Str                               | fill: Str | looks: Str 
   now       | "M0,-3 22,-3 22,-9 38,0 22,9 22,3 0,3 Z" | "#3b1378" | "A short, thick arrow"
 }
 
-const longest_arrow = 56
-
 fn arrow(kind: Arrow, position: Position, velocity: Velocity) -> Html {
   if velocity == grid.still { return "" }
 
@@ -172,48 +172,6 @@ fn speed_square(position: Position, velocity: Velocity, fastest: Int) -> Html {
   square(position, speed_color.tint(percent), "{velocity.speed()}")
 }
 
-// A step of the stick is this many units in a picture.
-const unit = 10
-
-// From the center to the edge of the grid.
-const edge = grid.side * unit / 2
-
-// In a picture's units. As on the grid, y grows downward.
-data Point { x: Int, y: Int }
-data Rectangle { x: Int, y: Int, width: Int, height: Int }
-
-spec fn Rectangle.covers(self, other: Rectangle) -> Bool {
-  @x <= other.x
-    and other.x + other.width <= @x + @width
-    and @y <= other.y
-    and other.y + other.height <= @y + @height
-}
-
-spec fn Rectangle.overlaps(self, other: Rectangle) -> Bool {
-  @x < other.x + other.width
-    and other.x < @x + @width
-    and @y < other.y + other.height
-    and other.y < @y + @height
-}
-
-spec fn Rectangle.is_centered_on(self, x: Int, y: Int) -> Bool {
-  2 * @x + @width == 2 * x and 2 * @y + @height == 2 * y
-}
-
-fn point_of(position: Position) -> Point { Point { x: position.x * unit, y: position.y * unit } }
-
-fn square_of(position: Position) -> Rectangle {
-  claim result.is_centered_on(position.x * unit, position.y * unit)
-  claim result.width == unit and result.height == unit
-
-  Rectangle {
-    x: position.x * unit - unit / 2,
-    y: position.y * unit - unit / 2,
-    width: unit,
-    height: unit,
-  }
-}
-
 fn square(position: Position, fill: Str, tip: Str) -> Html {
   Rectangle { x, y, width, height } = square_of(position)
   "<rect x='{x}' y='{y}' width='{width}' height='{height}' fill='{fill}'><title>{tip}</title></rect>\n"
@@ -240,47 +198,19 @@ fn picture(caption: Str, squares: [Html], marks: Marks) -> Html {
     """
 }
 
-fn box_around(zone: Zone) -> Rectangle {
-  // It covers the square of every position in the zone, and no part of any other.
-  claim every position: Position {
-    if zone.holds(position) {
-      result.covers(square_of(position))
-    } else {
-      not result.overlaps(square_of(position))
-    }
-  }
-
-  Rectangle {
-    x: -zone.left * unit - unit / 2,
-    y: -zone.up * unit - unit / 2,
-    width: (zone.left + zone.right + 1) * unit,
-    height: (zone.up + zone.down + 1) * unit,
-  }
-}
-
-fn reach_corners(compared: Comparison) -> List<Point> {
-  // Each direction's corner is in the middle of the square where a push first gets to its reach.
-  claim result.size == compared.fit.reaches.size
-  claim every at, measured in compared.fit.reaches {
-    any position: Position {
-      comparison.is_at_reach(position, compared.fit.profile, measured.direction, measured.reach)
-        and square_of(position).is_centered_on(result[at].x, result[at].y)
-    }
-  }
-
-  compared.reach_cells.map(cell => point_of(cell.position))
-}
-
 // What's drawn over each picture, and the view that has room for it.
 data Marks { view: Rectangle, shapes: Html }
 
 // The resting zone, the reach, the directions and any rest point.
 fn marks_for(compared: Comparison) -> Marks {
   origin = point_of(compared.fit.profile.origin())
-  frame = Frame {
-    origin,
-    gap: if compared.fit.profile.rest_point is none { 0 } else { longest_arrow },
+  frame = if compared.fit.profile.rest_point is some(point) {
+    Frame.from_rest_point(point)
+  } else {
+    Frame.from_center()
   }
+
+  borders = frame.borders().map(((from, to)) => "M{from.x},{from.y} {to.x},{to.y}")
 
   box = box_around(compared.fit.profile.zone)
   reach = reach_corners(compared).map(corner => "{corner.x},{corner.y}")
@@ -289,12 +219,12 @@ fn marks_for(compared: Comparison) -> Marks {
 
   shapes: Html = """
     <g fill="none" stroke="#000" pointer-events="none">
-    <path d="{borders(compared.fit.profile)}" opacity="0.3"/>
+    <path d="{borders.join(" ")}" opacity="0.3"/>
     <rect x="{box.x}" y="{box.y}" stroke-width="3"
     width="{box.width}" height="{box.height}"/>
     <polygon points="{reach.join(" ")}" stroke-width="3" stroke-dasharray="9 6"/>
     {rest}</g>
-    <g font-size="22" text-anchor="middle">{labels}</g>
+    <g font-size="{font_size}" text-anchor="middle">{labels}</g>
     """
 
   Marks { view: frame.view(), shapes }
@@ -304,54 +234,9 @@ fn rest_mark(at: Point) -> Html {
   "<circle class='rest-point' cx='{at.x}' cy='{at.y}' r='6' fill='#fff' stroke-width='3'/>"
 }
 
-// Four lines through the origin, each at 22.5 degrees to an axis.
-fn borders(shown: Profile) -> Text {
-  origin = point_of(shown.origin())
-
-  // From the center, they end at the grid's edge. From a rest point, they run between the labels
-  // and out of any view, at a slope of just 29/70, which leaves each square's middle on its own
-  // side.
-  (far, near) = if shown.rest_point is none { (edge, 130) } else { (770, 319) }
-  ends = [(far, near), (far, -near), (near, far), (-near, far)]
-  ends.map(((x, y)) => "M{origin.x - x},{origin.y - y} {origin.x + x},{origin.y + y}").join(" ")
-}
-
-// The box that the labels go around. It holds the grid, and is at least as far from the origin as
-// the grid's edge is from the center. So each label fits between its own direction's borders, even
-// for a hand that rests near the rim. The gap around the grid is for arrows that start on the rim.
-data Frame { origin: Point, gap: Int }
-
-// How far the frame is from the origin: to the left or up for -1, and to the right or down for 1.
-fn Frame.across(self, way: Int) -> Int { max(edge + @gap - way * @origin.x, edge) }
-fn Frame.down(self, way: Int) -> Int { max(edge + @gap - way * @origin.y, edge) }
-
-const label_height = 45
-
-fn Frame.view(self) -> Rectangle {
-  Rectangle {
-    x: @origin.x - @across(-1) - label_height,
-    y: @origin.y - @down(-1) - label_height,
-    width: @across(-1) + @across(1) + 2 * label_height,
-    height: @down(-1) + @down(1) + 2 * label_height,
-  }
-}
-
-// A label's middle stays this far from the frame's corners, so that all of it is in view.
-const corner_gap = 85
-
-// A label goes where its direction's middle meets the frame, and is turned to fit at the sides.
 fn label(direction: Direction, shown: Profile, frame: Frame) -> Html {
-  across = frame.across(direction.x)
-  down = frame.down(direction.y)
-  place = if direction.y == 0 or (direction.x != 0 and across < down) {
-    x = frame.origin.x + direction.x * (across + 15)
-    y = frame.origin.y + direction.y * min(across, down - corner_gap)
-    "translate({x} {y}) rotate({direction.x * 90})"
-  } else {
-    x = frame.origin.x + direction.x * min(down, across - corner_gap)
-    y = frame.origin.y + direction.y * (down + 23) + 8
-    "translate({x} {y})"
-  }
-
-  "<text transform='{place}'>{summary.name_of(direction, shown)}</text>"
+  place = frame.place_label(direction)
+  var transform = "translate({place.baseline.x} {place.baseline.y})"
+  if place.degrees != 0 { transform.add(" rotate({place.degrees})") }
+  "<text transform='{transform}'>{summary.name_of(direction, shown)}</text>"
 }

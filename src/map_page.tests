@@ -1,8 +1,10 @@
 import ./drawn_samples
 import ./fitting { Choices, Fit, Samples }
+import ./map_layout { unit }
 import ./page_reading { Area, Picture, Spot, read_page }
 import ./protractor
 import ./response { Response }
+import ./resting_zone { Zone }
 
 test "the smallest change has a color of its own" {
   before = Velocity { x: 100, y: 0 }
