@@ -19,21 +19,10 @@ pub fn render(compared: Comparison, overview: Summary) -> Html {
   fastest = cells.map(cell => max(cell.before.speed(), cell.after.speed())).max()
     else panic("the grid has positions")
 
-  marks = marks_for(compared)
+  OriginParts { marks, rest_note, aim } = OriginParts(compared)
   changes = picture("What changes", cells.map(cell => change_square(cell, fastest)), marks)
   before = cells.map(cell => speed_square(cell.position, cell.before, fastest))
   after = cells.map(cell => speed_square(cell.position, cell.after, fastest))
-  aim: Html = if overview.turned_far_count is some(count) {
-    aim_section(count, cells, compared.reach_cells, marks)
-  } else {
-    ""
-  }
-
-  rest_note = if compared.fit.profile.rest_point is none {
-    ""
-  } else {
-    " The ring is your rest point, where the eight directions start."
-  }
 
   """
     <!doctype html>
@@ -61,10 +50,24 @@ pub fn render(compared: Comparison, overview: Summary) -> Html {
     """
 }
 
-fn aim_section(turned_far_count: Int, cells: [Cell], corners: [Cell], marks: Marks) -> Html {
-  turned_far = cells.filter(cell => cell.is_turned_far())
+// The parts of the page that depend on where the directions start.
+data OriginParts { marks: Marks, rest_note: Text, aim: Html }
+
+fn OriginParts.new(compared: Comparison) -> OriginParts {
+  if compared.fit.profile.rest_point is some(rest_point) {
+    marks = Marks.from_rest_point(compared, rest_point)
+    rest_note = " The ring is your rest point, where the eight directions start."
+    aim = aim_section(compared, marks)
+    OriginParts { marks, rest_note, aim }
+  } else {
+    OriginParts { marks: Marks.from_center(compared), rest_note: "", aim: "" }
+  }
+}
+
+fn aim_section(compared: Comparison, marks: Marks) -> Html {
+  turned_far = compared.cells.filter(cell => cell.is_turned_far())
   squares = turned_far.map(cell => square(cell.position, turned_far_fill, summary.turned_far_label))
-  arrows = corners.flat_map(cell => {
+  arrows = compared.reach_cells.flat_map(cell => {
     [arrow(:before, cell.position, cell.before), arrow(:now, cell.position, cell.after)]
   })
 
@@ -79,7 +82,7 @@ fn aim_section(turned_far_count: Int, cells: [Cell], corners: [Cell], marks: Mar
   """
     <h2>Aim</h2>
     {picture("Aim", squares, Marks { ..marks, shapes })}
-    <ul><li>{swatch(turned_far_fill)} {summary.turned_far_label}: {turned_far_count}.</li>
+    <ul><li>{swatch(turned_far_fill)} {summary.turned_far_label}: {turned_far.size}.</li>
     {Arrow.all.map(kind => arrow_key(kind))}</ul>
     <p>The arrows start at the corners of your reach. Where the pointer is still, there's no
     arrow.</p>
@@ -201,21 +204,19 @@ fn picture(caption: Str, squares: [Html], marks: Marks) -> Html {
 // What's drawn over each picture, and the view that has room for it.
 data Marks { view: Rectangle, shapes: Html }
 
-// The resting zone, the reach, the directions and any rest point.
-fn marks_for(compared: Comparison) -> Marks {
-  origin = point_of(compared.fit.profile.origin())
-  frame = if compared.fit.profile.rest_point is some(point) {
-    Frame.from_rest_point(point)
-  } else {
-    Frame.from_center()
-  }
+fn Marks.from_center(compared: Comparison) -> Marks { marks_in(Frame.from_center(), compared, "") }
 
+fn Marks.from_rest_point(compared: Comparison, rest_point: Position) -> Marks {
+  marks_in(Frame.from_rest_point(rest_point), compared, ring(point_of(rest_point)))
+}
+
+// The resting zone, the reach and the directions.
+fn marks_in(frame: Frame, compared: Comparison, origin_mark: Html) -> Marks {
+  shown = compared.fit.profile
   borders = frame.borders().map(((from, to)) => "M{from.x},{from.y} {to.x},{to.y}")
-
-  box = box_around(compared.fit.profile.zone)
+  box = box_around(shown.zone)
   reach = reach_corners(compared).map(corner => "{corner.x},{corner.y}")
-  labels = Direction.all.map(direction => label(direction, compared.fit.profile, frame))
-  rest: Html = if compared.fit.profile.rest_point is none { "" } else { rest_mark(origin) }
+  labels = Direction.all.map(direction => label(direction, shown, frame))
 
   shapes: Html = """
     <g fill="none" stroke="#000" pointer-events="none">
@@ -223,14 +224,14 @@ fn marks_for(compared: Comparison) -> Marks {
     <rect x="{box.x}" y="{box.y}" stroke-width="3"
     width="{box.width}" height="{box.height}"/>
     <polygon points="{reach.join(" ")}" stroke-width="3" stroke-dasharray="9 6"/>
-    {rest}</g>
+    {origin_mark}</g>
     <g font-size="{font_size}" text-anchor="middle">{labels}</g>
     """
 
   Marks { view: frame.view(), shapes }
 }
 
-fn rest_mark(at: Point) -> Html {
+fn ring(at: Point) -> Html {
   "<circle class='rest-point' cx='{at.x}' cy='{at.y}' r='6' fill='#fff' stroke-width='3'/>"
 }
 

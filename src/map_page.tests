@@ -35,7 +35,7 @@ fn marks_drawn(zone: Zone, locked: [Direction], steps: [Int]) -> Picture {
 }
 
 fn marks_of(fit: Fit) -> Picture {
-  marks = marks_for(compare_with_still(fit))
+  marks = OriginParts(compare_with_still(fit)).marks
   read_page(picture("", [], marks).text()).pictures[0]
 }
 
