@@ -79,7 +79,8 @@ pub fn reach_corners(compared: Comparison) -> List<Point> {
   compared.reach_cells.map(cell => point_of(cell.position))
 }
 
-pub const longest_arrow = 56
+// The length of the longest arrow in map_shapes.stet.
+const longest_arrow = 56
 
 pub const font_size = 22
 

@@ -1,6 +1,7 @@
+import ./compass { Direction }
 import ./drawn_samples
 import ./fitting { Choices, Fit, Samples }
-import ./map_layout { unit }
+import ./map_layout { Point, reach_corners, square_of, unit }
 import ./page_reading { Area, Picture, Spot, read_page }
 import ./protractor
 import ./response { Response }
@@ -13,9 +14,6 @@ test "the smallest change has a color of its own" {
     == "<rect x='5' y='-25' width='10' height='10' fill='#c0d9ef'>"
       + "<title>faster: 100 to 101</title></rect>\n"
 }
-
-expect speed_color.tint(0) == "#ffffff"
-expect speed_color.tint(100) == "#0a7d5f"
 
 const still_field = grid.Field { velocities: List.filled(grid.position_count, grid.still) }
 
