@@ -4,45 +4,11 @@ import sockets
 import tasks
 import unix { SignalKind }
 import ./approval { Approved }
-import ./grid { Position, Reading, Velocity }
+import ./garbled_lines { GarbledLines }
+import ./grid { Position, Velocity }
 import ./lines { Line, Splitter }
 import ./old_module { OldModule }
-
-spec fn spells(line: [u8], reading: Reading) -> Bool {
-  line.cut(',') is (x, some(y))
-    and parsed_int(x.trim()) == reading.x
-    and parsed_int(y.trim()) == reading.y
-}
-
-// Reads a line such as "128,140".
-fn parse_reading(line: [u8]) -> Reading? {
-  claim every reading: Reading { (result == reading) == spells(line, reading) }
-
-  (x, some(y)) = line.cut(',') else return none
-  Reading { x: try u8.of(try x.trim().to_int()), y: try u8.of(try y.trim().to_int()) }
-}
-
-expect parse_reading("0, 255") == Reading { x: 0, y: 255 }
-expect parse_reading(each("", "1", "1,", "1,2,3", "256,0", "0,-1", "1.5,2")) is none
-
-// An editor may put this at the start of a file of readings.
-const byte_order_mark = "\u{feff}"
-
-fn reading_in(line: Line, line_number: Int) -> Reading? {
-  claim if line is :whole(text) {
-    start = if line_number == 1 and text.starts_with(byte_order_mark) { 3 } else { 0 }
-    every reading: Reading { (result == reading) == spells(text[start..], reading) }
-  } else {
-    result is none
-  }
-
-  :whole(text) = line else return none
-  if line_number == 1 and text.strip_prefix(byte_order_mark) is some(rest) {
-    return parse_reading(rest)
-  }
-
-  parse_reading(text)
-}
+import ./reading_parser { reading_in }
 
 spec fn pointer_is_still() -> Bool {
   move_pointer never called or (last move_pointer(velocity) returned _ and velocity == grid.still)
@@ -104,7 +70,7 @@ fn steer(respond: fn(Position) -> Velocity fails tasks.StopReport) -> Bool {
     session.stop()
   })
 
-  session.garbled_count == 0
+  session.garbled.count == 0
 }
 
 // Cancels the work at Ctrl-C, Ctrl-Z or a request to stop, and has that signal end the program.
@@ -132,21 +98,15 @@ fn until_ctrl_z<E>(work: fn() fails E) {
 // How long a velocity stands with no whole line after it.
 const max_silence = 500ms
 
-// Steering waits while standard error is full, so a run's messages have to fit in a pipe.
-const max_reported_lines = 50
-
 type Session {
   line_number: Int = 0,
-  garbled_count: Size = 0,
+  garbled: GarbledLines = GarbledLines(),
   stop_due: MonotonicTime? = none,  // set while the pointer is moving
 }
 
 spec fn Session.tracks_pointer(self) -> Bool {
   (@stop_due is none) == (move_pointer failed _ or pointer_is_still())
 }
-
-// How many messages the garbled lines so far have brought.
-spec fn Session.message_count(self) -> Int { min(@garbled_count, 51) }
 
 spec fn split_lines_are_answered() -> Bool {
   Session.answer.calls.size == Splitter.push.calls.count(call => call.result is some(some(_)))
@@ -155,7 +115,7 @@ spec fn split_lines_are_answered() -> Bool {
 // Goes on until the input ends or a signal comes.
 fn Session.answer_lines(edit self, respond: fn(Position) -> Velocity fails tasks.StopReport) {
   claim if old @stop_due is none { @tracks_pointer() }
-  claim Log.line.calls.size == @message_count() - old @message_count()
+  claim Log.line.calls.size == @garbled.message_count() - old @garbled.message_count()
 
   // Until the input ends, the line that's answered is the one that was just split off.
   claim before Session.answer(_, line, _) {
@@ -174,14 +134,14 @@ fn Session.answer_lines(edit self, respond: fn(Position) -> Velocity fails tasks
   loop {
     invariant if old @stop_due is none { @tracks_pointer() and move_pointer never failed _ }
     invariant split_lines_are_answered()
-    invariant Log.line.calls.size == @message_count() - old @message_count()
+    invariant Log.line.calls.size == @garbled.message_count() - old @garbled.message_count()
 
     time_left = @stop_due.map(due => due - Clock.monotonic()) else forever
     match tasks.limit_waits(time_left, () => Stdin.read(65_536)) {
       :ok(chunk) => for byte in chunk {
         invariant if old @stop_due is none { @tracks_pointer() and move_pointer never failed _ }
         invariant split_lines_are_answered()
-        invariant Log.line.calls.size == @message_count() - old @message_count()
+        invariant Log.line.calls.size == @garbled.message_count() - old @garbled.message_count()
 
         line = splitter.push(byte) else continue
         if tasks.is_canceled() { return }
@@ -219,12 +179,7 @@ fn Session.answer(edit self, line: Line, respond: fn(Position) -> Velocity fails
     @send(velocity)
   } else {
     @send(grid.still)
-    @garbled_count += 1
-    if @garbled_count <= max_reported_lines {
-      Log.line("joyfit: line {@line_number}: expected X,Y, each from 0 to 255")
-    } else if @garbled_count == max_reported_lines + 1 {
-      Log.line("joyfit: more garbled lines won't be reported")
-    }
+    @garbled.report(@line_number)
   }
 }
 
