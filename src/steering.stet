@@ -112,6 +112,14 @@ spec fn split_lines_are_answered() -> Bool {
   Session.answer.calls.size == Splitter.push.calls.count(call => call.result is some(some(_)))
 }
 
+// What holds between any two bytes of input. The session knows whether the pointer is moving, each
+// line so far has had its answer, and each message has been counted.
+spec fn Session.is_caught_up(self, start: Session) -> Bool {
+  (if start.stop_due is none { @tracks_pointer() and move_pointer never failed _ })
+    and split_lines_are_answered()
+    and Log.line.calls.size == @garbled.message_count() - start.garbled.message_count()
+}
+
 // Goes on until the input ends or a signal comes.
 fn Session.answer_lines(edit self, respond: fn(Position) -> Velocity fails tasks.StopReport) {
   claim if old @stop_due is none { @tracks_pointer() }
@@ -132,16 +140,12 @@ fn Session.answer_lines(edit self, respond: fn(Position) -> Velocity fails tasks
 
   var splitter = Splitter()
   loop {
-    invariant if old @stop_due is none { @tracks_pointer() and move_pointer never failed _ }
-    invariant split_lines_are_answered()
-    invariant Log.line.calls.size == @garbled.message_count() - old @garbled.message_count()
+    invariant @is_caught_up(old self)
 
     time_left = @stop_due.map(due => due - Clock.monotonic()) else forever
     match tasks.limit_waits(time_left, () => Stdin.read(65_536)) {
       :ok(chunk) => for byte in chunk {
-        invariant if old @stop_due is none { @tracks_pointer() and move_pointer never failed _ }
-        invariant split_lines_are_answered()
-        invariant Log.line.calls.size == @garbled.message_count() - old @garbled.message_count()
+        invariant @is_caught_up(old self)
 
         line = splitter.push(byte) else continue
         if tasks.is_canceled() { return }
