@@ -1,13 +1,12 @@
 // Turns a stream of readings into a stream of pointer velocities, a line for a line.
 import io
-import sockets
 import tasks
-import unix { SignalKind }
 import ./approval { Approved }
 import ./garbled_lines { GarbledLines }
 import ./grid { Position, Velocity }
+import ./interruption { until_interrupted }
 import ./lines { Line, Splitter }
-import ./old_module { OldModule }
+import ./old_module
 import ./reading_parser { reading_in }
 
 spec fn pointer_is_still() -> Bool {
@@ -71,28 +70,6 @@ fn steer(respond: fn(Position) -> Velocity fails tasks.StopReport) -> Bool {
   })
 
   session.garbled.count == 0
-}
-
-// Cancels the work at Ctrl-C, Ctrl-Z or a request to stop, and has that signal end the program.
-fn until_interrupted<E>(work: fn() fails E) {
-  // With any shorter grace period, a reader that had stalled would never get the last 0,0.
-  (_, received) =
-    sockets.until_signal([:int, :term, :hup, :quit], forever, () => until_ctrl_z(work))
-
-  if received is some(signal) { Signals.exit_with_signal(signal) }
-}
-
-// until_signal can't take :tstp, since that isn't a request to stop.
-fn until_ctrl_z<E>(work: fn() fails E) {
-  OldModule.ignore_ctrl_z()
-  sockets.receive_signals([:tstp], signals => {
-    var heard: SignalKind? = none
-    tasks.cancel_when_with(edit heard, work, (edit signal) => { signal = signals.next() })
-
-    // One may have come just as the input ended. Quitting from in here leaves no moment at which
-    // a second one could suspend the program.
-    if (heard else signals.next(wait: 0s)) is some(signal) { tasks.quit(signal.exit_code()) }
-  })
 }
 
 // How long a velocity stands with no whole line after it.
