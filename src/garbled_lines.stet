@@ -11,10 +11,11 @@ pub fn GarbledLines.new() -> GarbledLines { GarbledLines { count: 0 } }
 pub spec fn GarbledLines.message_count(self) -> Int { min(@count, 51) }
 
 pub fn GarbledLines.report(edit self, line_number: Int) {
-  @count += 1
-  if @count <= max_reported_lines {
+  if @count < max_reported_lines {
     Log.line("joyfit: line {line_number}: expected X,Y, each from 0 to 255")
-  } else if @count == max_reported_lines + 1 {
+  } else if @count == max_reported_lines {
     Log.line("joyfit: more garbled lines won't be reported")
   }
+
+  @count += 1
 }
