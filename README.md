@@ -184,8 +184,8 @@ It proves these too:
   with no minimum, where the old speed was a pixel a second or less.
 - **A fit keeps your choices.** Its default zone, rest point and reaches come from your samples as
   this page says. Once they're read, samples are refused only for the reasons here and in NOTES.md.
-- **A minimum raises the slower unlocked pushes to it,** before rounding. It never slows the
-  pointer, and changes nothing that already went that fast.
+- **A minimum raises the slower unlocked pushes to it,** before rounding, but never past the top
+  speed. It never slows the pointer, and changes nothing that already went that fast.
 - **The map is made from the fit that's saved with it.** The comparison behind it covers every
   position, and calls one "exactly as before" just when it is.
 - **Nothing gets around the approval.** The code is checked each time `approve` or `steer` starts.
